@@ -1,0 +1,22 @@
+// The woodlot, and the rule for gliding through it.
+import ./plot { Plot, squared_distance }
+import ./tree { Tree }
+
+pub data Wood { trees: Map<Plot, Tree> = Map(), brook: Set<Plot> = Set() }
+
+// A squirrel climbs to the top of one tree and lands at the foot of another, so only the height of
+// the first one matters.
+pub fn Wood.can_glide(self, from: Plot, to: Plot) -> Bool {
+  claim result == is_glide(self, from, to)
+
+  launch = @trees.get(from) else return false
+  from != to and from.distance(to) <= launch.height and @trees.has(to)
+}
+
+// The spec's rule, with the true distance: the launch height has to cover it.
+pub spec fn is_glide(wood: Wood, from: Plot, to: Plot) -> Bool {
+  from != to
+    and wood.trees.has(to)
+    and wood.trees.get(from) is some(launch)
+    and squared_distance(from, to) <= launch.height * launch.height
+}
