@@ -1,0 +1,96 @@
+// Journeys of any number of glides. A way there says nothing about a way back.
+import ./plot { Plot }
+import ./wood { Wood, is_glide }
+
+// Returns the trees on a route with the fewest glides, including both ends.
+pub fn find_route(wood: Wood, from: Plot, to: Plot) -> List<Plot>? {
+  claim if result is some(stops) { is_route(wood, stops, from, to) }
+  claim if result is none { not has_route(wood, from, to) }
+
+  // This is also the search's queue, since a Map keeps its entries in the order they were added.
+  var routes = Map<Plot, List<Plot>>(), done = 0
+  routes[from] = [from]
+  while done < routes.size {
+    invariant 0 <= done <= routes.size and routes.has(from)
+    invariant every end, stops in routes { is_route(wood, stops, from, end) }
+    invariant every i in 0..done {
+      routes.key_at(i) != to and has_landings(wood, routes, routes.key_at(i))
+    }
+
+    here = copy routes.key_at(done)
+    if here == to { return routes[here] }
+    add_landings(wood, edit routes, from, here)
+    done += 1
+  }
+
+  prove every stops: List<Plot> { not is_route(wood, stops, from, to) } by {
+    no_way_out(wood, routes, stops, from, to)
+  }
+
+  none
+}
+
+// Extends the route to `here` by one glide, to each tree that has no route yet.
+fn add_landings(wood: Wood, edit routes: Map<Plot, List<Plot>>, from: Plot, here: Plot) {
+  require routes.has(here)
+  proved require every end, stops in routes { is_route(wood, stops, from, end) }
+  claim every end, stops in routes { is_route(wood, stops, from, end) }
+  claim (old routes).keys().is_prefix_of(routes.keys())
+  claim has_landings(wood, routes, here)
+
+  for next, _ in wood.trees {
+    invariant every tried, _ in wood.trees {
+      if not _rest.has(tried) and is_glide(wood, here, tried) { routes.has(tried) }
+    }
+
+    if wood.can_glide(here, next) and not routes.has(next) { routes[next] = routes[here] + [next] }
+  }
+}
+
+pub fn can_reach(wood: Wood, from: Plot, to: Plot) -> Bool {
+  claim result == has_route(wood, from, to)
+
+  find_route(wood, from, to) is not none
+}
+
+pub fn can_reach_and_return(wood: Wood, home: Plot, goal: Plot) -> Bool {
+  claim result == has_round_trip(wood, home, goal)
+
+  can_reach(wood, home, goal) and can_reach(wood, goal, home)
+}
+
+pub spec fn is_route(wood: Wood, stops: [Plot], from: Plot, to: Plot) -> Bool {
+  stops.first() == from
+    and stops.last() == to
+    and every i in 1..stops.size { is_glide(wood, stops[i - 1], stops[i]) }
+}
+
+pub spec fn has_route(wood: Wood, from: Plot, to: Plot) -> Bool {
+  any stops: List<Plot> { is_route(wood, stops, from, to) }
+}
+
+pub spec fn has_round_trip(wood: Wood, home: Plot, goal: Plot) -> Bool {
+  has_route(wood, home, goal) and has_route(wood, goal, home)
+}
+
+spec fn has_landings(wood: Wood, routes: Map<Plot, List<Plot>>, launch: Plot) -> Bool {
+  every landing: Plot {
+    if is_glide(wood, launch, landing) { routes.has(landing) }
+  }
+}
+
+// If no single glide leaves the trees that were found, then no route does.
+proof fn no_way_out(
+  wood: Wood,
+  routes: Map<Plot, List<Plot>>,
+  stops: [Plot],
+  from: Plot,
+  to: Plot,
+) {
+  require routes.has(from), every launch, _ in routes { has_landings(wood, routes, launch) }
+  claim if is_route(wood, stops, from, to) { routes.has(to) }
+
+  if stops.size > 1 {
+    no_way_out(wood, routes, stops[..stops.size - 1], from, stops[stops.size - 2])
+  }
+}
