@@ -1,12 +1,15 @@
 // Helpers that let a test draw the wood that it needs.
 import ./plot { Plot }
-import ./tree { Height, Species, Tree }
+import ./tree { Den, Family, Height, Species, Tree }
 import ./wood { Wood }
 
 pub fn at(name: Str) -> Plot { Plot.parse(name) else panic("{name} isn't a plot") }
 
+pub fn plots(names: Str) -> List<Plot> { names.words().map(name => at(name)) }
+
 // Reads a line for each row and a word for each plot, starting at A1. A word is . for bare ground,
-// ~ for the brook, or a species' symbol and a height, as in ^30.
+// ~ for the brook, or a species' symbol and a height, as in ^30. After that, @ is a
+// family's den and o is an empty one. The families are numbered as they're read.
 pub fn drawn(drawing: Str) -> Wood {
   var wood = Wood {}
   for row, line in drawing.lines() {
@@ -15,7 +18,8 @@ pub fn drawn(drawing: Str) -> Wood {
       if word == "~" {
         wood.brook.add(plot)
       } else if word != "." {
-        wood.trees[plot] = drawn_tree(word)
+        wood.trees[plot] =
+          drawn_tree(word, wood.trees.count((_, tree) => tree.family() is not none))
       }
     }
   }
@@ -23,7 +27,14 @@ pub fn drawn(drawing: Str) -> Wood {
   wood
 }
 
-fn drawn_tree(word: Str) -> Tree {
+fn drawn_tree(word: Str, families_so_far: Size) -> Tree {
   species = Species.all.first_where(each => each.symbol == Char(word[0])) else panic("no species")
-  Tree { species, height: Height(word[1..].to_int() else panic("no height")) }
+  height = Height(word[1..].trim_suffix("@").trim_suffix("o").to_int() else panic("no height"))
+  den: Den? = match word[word.size - 1] {
+    '@' => Den { kind: :hollow, family: Family { number: families_so_far } }
+    'o' => Den { kind: :box }
+    else => none
+  }
+
+  Tree { species, height, den }
 }

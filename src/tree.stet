@@ -8,4 +8,19 @@ pub table Species | symbol: Char {
   willow          | '*'
 }
 
-pub data Tree { species: Species, height: Height }
+// A shorter tree is a sapling, from which no other tree is in reach.
+pub const grown_height = 10
+
+pub data Tree { species: Species, height: Height, den: Den? = none }
+
+pub type DenKind = hollow | box
+pub data Den { kind: DenKind, family: Family? = none }
+
+// Families are numbered in the order that they came to the wood.
+pub data Family { number: Size }
+
+pub fn Tree.is_grown(self) -> Bool { @height >= grown_height }
+
+pub fn Tree.bears_food(self) -> Bool { @species == :willow and @is_grown() }
+
+pub fn Tree.family(self) -> Family? { (try @den).family }

@@ -1,8 +1,21 @@
 // The woodlot, and the rule for gliding through it.
 import ./plot { Plot, squared_distance }
-import ./tree { Tree }
+import ./tree { Family, Tree }
 
 pub data Wood { trees: Map<Plot, Tree> = Map(), brook: Set<Plot> = Set() }
+
+// Returns the plot of every den, lived in or not, in the order of their names.
+pub fn Wood.dens(self) -> List<Plot> {
+  claim every plot: Plot { result.has(plot) == @has_den(plot) }
+
+  @trees.keys().filter(plot => @has_den(plot)).sorted()
+}
+
+pub fn Wood.has_den(self, plot: Plot) -> Bool {
+  @trees.get(plot) is some(tree) and tree.den is not none
+}
+
+pub fn Wood.family_at(self, plot: Plot) -> Family? { (try @trees.get(plot)).family() }
 
 // A squirrel climbs to the top of one tree and lands at the foot of another, so only the height of
 // the first one matters.
