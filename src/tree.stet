@@ -24,3 +24,6 @@ pub fn Tree.is_grown(self) -> Bool { @height >= grown_height }
 pub fn Tree.bears_food(self) -> Bool { @species == :willow and @is_grown() }
 
 pub fn Tree.family(self) -> Family? { (try @den).family }
+
+// Woodpeckers only dig into large aspens.
+pub fn Tree.can_have_hollow(self) -> Bool { @species == :aspen and @height >= 20 }

@@ -2,6 +2,8 @@
 import ./plot { Plot, squared_distance }
 import ./tree { Family, Tree }
 
+pub const den_spacing = 30  // Each den's territory keeps other dens this many metres away.
+
 pub data Wood { trees: Map<Plot, Tree> = Map(), brook: Set<Plot> = Set() }
 
 // Returns the plot of every den, lived in or not, in the order of their names.
@@ -16,6 +18,18 @@ pub fn Wood.has_den(self, plot: Plot) -> Bool {
 }
 
 pub fn Wood.family_at(self, plot: Plot) -> Family? { (try @trees.get(plot)).family() }
+
+// Returns the dens that have a family.
+pub fn Wood.homes(self) -> List<Plot> { @dens().filter(den => @family_at(den) is not none) }
+
+// Returns a den whose territory includes this plot.
+pub fn Wood.den_near(self, plot: Plot) -> Plot? {
+  @dens().first_where(den => den.distance(plot) < den_spacing)
+}
+
+pub fn Wood.is_bank(self, plot: Plot) -> Bool {
+  not @brook.has(plot) and @brook.any(water => water.touches(plot))
+}
 
 // A squirrel climbs to the top of one tree and lands at the foot of another, so only the height of
 // the first one matters.

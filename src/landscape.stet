@@ -1,0 +1,71 @@
+// Makes the woodlot that a game starts with.
+import random { Rng }
+import ./habitat { has_access }
+import ./plot { Plot, all_plots, row_count }
+import ./routes { can_reach_and_return }
+import ./tree { Den, Family, Tree }
+import ./wood { Wood }
+
+pub const founding_families = 4
+
+// Draws woods at random until one is fit to start with.
+pub fn generate(edit rng: Rng) -> Wood {
+  loop {
+    var wood = Wood { brook: brook(edit rng) }
+    for plot in all_plots() {
+      if wild_tree(wood, plot, edit rng) is some(tree) { wood.trees[plot] = tree }
+    }
+
+    settle_founders(edit wood, edit rng)
+    if is_fair_start(wood) { return wood }
+  }
+}
+
+// The brook is two plots wide, and winds from north to south through the middle of the wood.
+fn brook(edit rng: Rng) -> Set<Plot> {
+  var water = Set<Plot>(), column = rng.between(5, 7)
+  for row in 0..row_count {
+    water.extend([Plot { column, row }, Plot { column: column + 1, row }])
+    column = rng.between(max(column - 1, 4), min(column + 1, 8))
+  }
+
+  water
+}
+
+fn wild_tree(wood: Wood, plot: Plot, edit rng: Rng) -> Tree? {
+  if wood.brook.has(plot) { return none }
+  if wood.is_bank(plot) and rng.chance(0.33) {
+    return Tree { species: :willow, height: rng.between(10, 14) }
+  }
+
+  if not rng.chance(0.42) { return none }
+  if rng.chance(0.65) {
+    Tree { species: :spruce, height: rng.between(10, 32) }
+  } else {
+    Tree { species: :aspen, height: rng.between(10, 24) }
+  }
+}
+
+fn settle_founders(edit wood: Wood, edit rng: Rng) {
+  var places = wood.trees.keys().filter(plot => wood.trees[plot].can_have_hollow()), number = 0
+  rng.shuffle(edit places)
+  for plot in places {
+    if number < founding_families and wood.den_near(plot) is none {
+      wood.trees[plot].den = Den { kind: :hollow, family: Family { number } }
+      number += 1
+    }
+  }
+}
+
+// Every family can feed and can visit all the others, and some have to cross the brook to do it.
+fn is_fair_start(wood: Wood) -> Bool {
+  homes = wood.homes()
+  homes.size == founding_families
+    and homes.count(home => is_west_of_brook(wood, home)) == founding_families / 2
+    and homes.all(home => can_reach_and_return(wood, homes[0], home))
+    and has_access(wood, homes[0], :food)
+}
+
+fn is_west_of_brook(wood: Wood, plot: Plot) -> Bool {
+  wood.brook.any(water => water.row == plot.row and water.column > plot.column)
+}
