@@ -1,8 +1,7 @@
 // Timber and Flying Squirrels: a game that reads and prints whole lines.
 import cli
-import random
-import ./landscape
-import ./map
+import io
+import ./session { Session }
 
 // Earn a living from a woodlot, and keep it passable for flying squirrels.
 data Options {
@@ -11,13 +10,16 @@ data Options {
 
 Options is cli.Cli { seed as "--seed N" }
 
+fn play(seed: u32) {
+  var session = Session.new(seed), input = io.stdin()
+  Console.print("Timber and Flying Squirrels: woodlot {seed}\n\n{session.opening()}\n")
+  while not session.is_over and input.read_line() is some(line) {
+    Console.print("{session.respond(line.utf8_lossy())}\n")
+  }
+}
+
 fn main() -> u8 {
   options = cli.read<Options>("timber") catch e { return cli.report(e) }
-  seed = options.seed else u32(Random.below(100_000))
-  var rng = random.new(seed)
-  wood = landscape.generate(edit rng)
-  Console.print("Timber and Flying Squirrels: woodlot {seed}")
-  for line in map.draw(wood, (_, tree) => map.den_badge(tree)) { Console.print(line) }
-  Console.print(map.legend)
+  play(options.seed else u32(Random.below(100_000))) catch e { return io.report(2, "timber: {e}") }
   0
 }

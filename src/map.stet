@@ -11,7 +11,7 @@ pub const legend = """
   """
 
 // `badge` gives the character that follows each tree's height.
-pub fn draw(wood: Wood, badge: fn(Plot, Tree) -> Char) -> List<Text> {
+pub fn draw(wood: Wood, badge: fn(Plot, Tree) -> Char) -> Text {
   var header = "   "
   for column in 0..column_count { header.add(" {column_letter(column)}".pad_end(cell_width)) }
 
@@ -25,7 +25,7 @@ pub fn draw(wood: Wood, badge: fn(Plot, Tree) -> Char) -> List<Text> {
     lines.push(line.trim_end())
   }
 
-  lines
+  lines.join("\n")
 }
 
 fn cell(wood: Wood, plot: Plot, badge: fn(Plot, Tree) -> Char) -> Text {

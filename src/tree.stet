@@ -19,6 +19,17 @@ pub data Den { kind: DenKind, family: Family? = none }
 // Families are numbered in the order that they came to the wood.
 pub data Family { number: Size }
 
+const family_names: List<Text> = [
+  "Pip", "Moss", "Juno", "Fern", "Tuuli", "Clover", "Sisu", "Wren", "Nutmeg", "Lumi", "Bramble",
+  "Momo", "Sorrel", "Aino", "Thistle", "Dusk", "Poppy", "Usva", "Teasel", "Ember",
+]
+
+pub fn Family.name(self) -> Text {
+  name = family_names[@number % family_names.size]
+  generation = @number / family_names.size + 1
+  if generation == 1 { name } else { "{name} {generation}" }
+}
+
 pub fn Tree.is_grown(self) -> Bool { @height >= grown_height }
 
 pub fn Tree.bears_food(self) -> Bool { @species == :willow and @is_grown() }

@@ -1,0 +1,47 @@
+// Reads the lines that the player types.
+import printf
+import ./plot { Plot }
+
+pub type Command = map | dens | look(Plot) | reach(Plot) | route(from: Plot, to: Plot) | help | quit
+
+pub data Misread { advice: Text }
+
+pub const help = """
+  map                 draw the woodlot
+  dens                list each den's food and mates
+  look C4             describe a tree, and the glides to and from it
+  reach C4            map where a squirrel can get to from there, and back
+  route C4 H2         show the glides there and the glides back
+  help, quit
+  """
+
+// Case doesn't matter, and commas count as spaces.
+pub fn parse(line: Str) -> Command {
+  plain = line.lower_ascii().replace(",", " ")
+  match plain.words().list() {
+    ["map"] => :map
+    ["dens"] => :dens
+    ["look", name] => :look(parse_plot(name))
+    ["reach", name] => :reach(parse_plot(name))
+    ["route", from, to] => :route(parse_plot(from), parse_plot(to))
+    ["help" | "?"] => :help
+    ["quit"] => :quit
+    [verb, ..] => fail Misread { advice: advice_for(verb) }
+    [] => fail Misread { advice: "Type help for the commands." }
+  }
+}
+
+fn parse_plot(name: Str) -> Plot {
+  Plot.parse(name) else fail Misread { advice: "{quoted(name)} isn't a plot from A1 to N9." }
+}
+
+// If the verb is a command, then the words after it were wrong, so this shows its line of the help.
+fn advice_for(verb: Str) -> Text {
+  if help.lines().first_where(line => line.words().first() == verb) is some(line) {
+    return "Try it like this: {line.cut_text("  ").0}"
+  }
+
+  "{quoted(verb)} isn't a command. Type help for the list."
+}
+
+fn quoted(word: Str) -> Text { "\"{printf.replace_control_chars(word.first_bytes(20))}\"" }

@@ -1,0 +1,17 @@
+import ./drawings { at }
+
+test "case, commas and extra spaces don't matter" {
+  expect parse("  ROUTE c4,H2 ") == :route(at("C4"), at("H2"))
+}
+
+test "a line that can't be read gets advice" {
+  expect parse("look") fails Misread { advice: "Try it like this: look C4" }
+  expect parse("look z9") fails Misread { advice: "\"z9\" isn't a plot from A1 to N9." }
+  expect parse("fly") fails Misread { advice: "\"fly\" isn't a command. Type help for the list." }
+}
+
+test "control characters aren't echoed" {
+  expect parse("\u{1b}[2J") fails Misread {
+    advice: "\"\u{fffd}[2j\" isn't a command. Type help for the list.",
+  }
+}

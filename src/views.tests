@@ -1,0 +1,30 @@
+import ./drawings { at, drawn }
+
+test "a look at a den's tree shows its glides, food and mates" {
+  expect look(drawn("*12 Y24@ ~ ^15o"), at("B1")) == """
+    B1: aspen, 24 m.
+      glides to:   A1 D1
+      glides from: A1
+    Pip's hollow at B1
+      food:  A1
+      mates: none
+    """
+}
+
+test "a look at a plot without a tree says what's there" {
+  expect ["A1", "B1", "C1"].map(name => look(drawn("~"), at(name)))
+    == ["A1 is the brook.", "B1 is bare ground on the bank.", "C1 is bare ground."]
+}
+
+test "the reach map tells a round trip from a one-way trip" {
+  drawing = reach(drawn("^30 . . Y20 ^10 *12 . *12 . ^10\n. . .\n. . . *10"), at("D1"))
+  expect drawing.lines()[1].starts_with("1  ^30<  .    .   Y20! ^10= *12=  .   *12   .   ^10 ")
+  expect drawing.lines()[3].contains("*10>")
+}
+
+test "a route shows each way separately" {
+  wood = drawn("^10 ^25 ~ *12")
+  expect route(wood, at("A1"), at("D1"))
+    == "There: A1 -10m-> B1 -20m-> D1\nBack:  no way from D1 to A1"
+  expect route(wood, at("A1"), at("C1")) == "There's no tree at C1."
+}
