@@ -31,6 +31,14 @@ pub fn Wood.is_bank(self, plot: Plot) -> Bool {
   not @brook.has(plot) and @brook.any(water => water.touches(plot))
 }
 
+pub fn Wood.without(self, fallen: Set<Plot>) -> Wood {
+  claim every plot: Plot {
+    result.trees.get(plot) == if fallen.has(plot) { none } else { @trees.get(plot) }
+  }
+
+  Wood { ..self, trees: @trees.filter((plot, _) => not fallen.has(plot)) }
+}
+
 // A squirrel climbs to the top of one tree and lands at the foot of another, so only the height of
 // the first one matters.
 pub fn Wood.can_glide(self, from: Plot, to: Plot) -> Bool {
