@@ -2,7 +2,20 @@
 import printf
 import ./plot { Plot }
 
-pub type Command = map | dens | look(Plot) | reach(Plot) | route(from: Plot, to: Plot) | help | quit
+pub type Command =
+  | map
+  | dens
+  | look(Plot)
+  | reach(Plot)
+  | route(from: Plot, to: Plot)
+  | mark(List<Plot>)
+  | unmark(List<Plot>)
+  | unmark_all
+  | cut
+  | yes
+  | no
+  | help
+  | quit
 
 pub data Misread { advice: Text }
 
@@ -12,24 +25,36 @@ pub const help = """
   look C4             describe a tree, and the glides to and from it
   reach C4            map where a squirrel can get to from there, and back
   route C4 H2         show the glides there and the glides back
+  mark C4 D5          mark trees for felling
+  unmark C4 D5        take marks off, or all of them with "unmark all"
+  cut                 see what the marked trees pay and isolate, then confirm
   help, quit
   """
 
 // Case doesn't matter, and commas count as spaces.
 pub fn parse(line: Str) -> Command {
   plain = line.lower_ascii().replace(",", " ")
-  match plain.words().list() {
+  words = plain.words().list()
+  match words {
     ["map"] => :map
     ["dens"] => :dens
     ["look", name] => :look(parse_plot(name))
     ["reach", name] => :reach(parse_plot(name))
     ["route", from, to] => :route(parse_plot(from), parse_plot(to))
+    ["mark", _, ..] => :mark(parse_plots(words[1..]))
+    ["unmark", "all"] => :unmark_all
+    ["unmark", _, ..] => :unmark(parse_plots(words[1..]))
+    ["cut"] => :cut
+    ["yes" | "y"] => :yes
+    ["no" | "n"] => :no
     ["help" | "?"] => :help
     ["quit"] => :quit
     [verb, ..] => fail Misread { advice: advice_for(verb) }
     [] => fail Misread { advice: "Type help for the commands." }
   }
 }
+
+fn parse_plots(names: [Str]) -> List<Plot> { names.map(name => parse_plot(name)) }
 
 fn parse_plot(name: Str) -> Plot {
   Plot.parse(name) else fail Misread { advice: "{quoted(name)} isn't a plot from A1 to N9." }

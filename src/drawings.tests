@@ -1,4 +1,6 @@
 // Helpers that let a test draw the wood that it needs.
+import random
+import ./game { Game }
 import ./plot { Plot }
 import ./tree { Den, Family, Height, Species, Tree }
 import ./wood { Wood }
@@ -26,6 +28,8 @@ pub fn drawn(drawing: Str) -> Wood {
 
   wood
 }
+
+pub fn drawn_game(drawing: Str) -> Game { Game.in_wood(drawn(drawing), random.new(1)) }
 
 fn drawn_tree(word: Str, families_so_far: Size) -> Tree {
   species = Species.all.first_where(each => each.symbol == Char(word[0])) else panic("no species")

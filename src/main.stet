@@ -13,7 +13,7 @@ Options is cli.Cli { seed as "--seed N" }
 fn play(seed: u32) {
   var session = Session.new(seed), input = io.stdin()
   Console.print("Timber and Flying Squirrels: woodlot {seed}\n\n{session.opening()}\n")
-  while not session.is_over and input.read_line() is some(line) {
+  while session.state != :over and input.read_line() is some(line) {
     Console.print("{session.respond(line.utf8_lossy())}\n")
   }
 }

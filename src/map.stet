@@ -6,8 +6,8 @@ import ./wood { Wood }
 const cell_width = 5
 
 pub const legend = """
-  ^ spruce  Y aspen  * willow (food), each with its height in metres
-  @ family  o empty den  ~ brook  , bank  . bare ground.  Plots are 10 m apart.
+  ^ spruce  Y aspen  * willow (food), with heights in m.  Plots are 10 m apart.
+  @ family  o empty den  x marked  ~ brook  , bank  . bare ground
   """
 
 // `badge` gives the character that follows each tree's height.

@@ -1,39 +1,91 @@
 // The conversation with the player: a line comes in, and some lines go out.
-import random
 import ./command { Command }
-import ./landscape
+import ./cut_notice
+import ./game { Game, Refusal }
 import ./map
+import ./plot { Plot }
+import ./prose { dollars }
 import ./views
-import ./wood { Wood }
 
-pub type Session { wood: Wood, pub readonly is_over: Bool = false }
+pub type Session { game: Game, pub readonly state: State = :playing }
 
-pub fn Session.new(seed: u32) -> Session {
-  var rng = random.new(seed)
-  Session { wood: landscape.generate(edit rng) }
-}
+// A cut can only be confirmed by the line that comes right after its question.
+pub type State = playing | confirming_cut | over
+
+pub fn Session.new(seed: u32) -> Session { Session { game: Game.new(seed) } }
 
 pub fn Session.opening(self) -> Text { "{@map()}\nType help for the commands." }
 
 pub fn Session.respond(edit self, line: Str) -> Text {
-  @obey(command.parse(line) catch misread { return misread.advice })
+  claim if old @state != :confirming_cut { Game.fell_marked never called }
+  claim before Game.fell_marked(_) { command.parse returned :yes }
+  claim if @state == :confirming_cut { result.ends_with(cut_notice.question(@game)) }
+
+  was_confirming = @state == :confirming_cut
+  @state = :playing
+  notice = if was_confirming { "Nothing was cut, and the marks stay.\n" } else { "" }
+  order = command.parse(line) catch misread { return notice + misread.advice }
+  match order {
+    :yes if was_confirming => @cut()
+    :no if was_confirming => notice.trim_end()
+    else => notice + @obey(order)
+  }
 }
 
 fn Session.obey(edit self, order: Command) -> Text {
   match order {
     :map => @map()
-    :dens => views.dens(@wood)
-    :look(plot) => views.look(@wood, plot)
-    :reach(plot) => views.reach(@wood, plot)
-    :route(from, to) => views.route(@wood, from, to)
+    :dens => views.dens(@game.wood)
+    :look(plot) => views.look(@game.wood, plot, @game.market)
+    :reach(plot) => views.reach(@game.wood, plot)
+    :route(from, to) => views.route(@game.wood, from, to)
+    :mark(plots) => try_each(plots, plot => @game.mark(plot)) + @marks()
+    :unmark(plots) => try_each(plots, plot => @game.unmark(plot)) + @marks()
+    :unmark_all => {
+      @game.unmark_all()
+      @marks()
+    }
+    :cut => @ask_to_cut()
+    :yes | :no => "There's no question to answer."
     :help => command.help
     :quit => {
-      @is_over = true
+      @state = :over
       "You leave the wood to the squirrels."
     }
   }
 }
 
+// Acts on each plot in turn, and returns a line for each one that was refused.
+fn try_each(plots: [Plot], act: fn(Plot) fails Refusal) -> Text {
+  var refusals = ""
+  for plot in plots {
+    act(plot) catch refusal { refusals.add("Not {plot}: {refusal.reason}.\n") }
+  }
+
+  refusals
+}
+
+fn Session.marks(self) -> Text {
+  if @game.marked.is_empty() { return "No trees are marked." }
+  "{@game.marked.size.with_noun("tree")} marked, worth {dollars(@game.quote())}."
+}
+
+fn Session.ask_to_cut(edit self) -> Text {
+  if @game.marked.is_empty() { return "Mark some trees first, as in: mark C4 D5" }
+  @state = :confirming_cut
+  cut_notice.question(@game)
+}
+
+fn Session.cut(edit self) -> Text {
+  pay = @game.quote()
+  @game.fell_marked()
+  "Timber! The mill pays {dollars(pay)}, and you have {dollars(@game.cash)}."
+}
+
 fn Session.map(self) -> Text {
-  "{map.draw(@wood, (_, tree) => map.den_badge(tree))}\n{map.legend}"
+  drawing = map.draw(@game.wood, (plot, tree) => {
+    if @game.marked.has(plot) { 'x' } else { map.den_badge(tree) }
+  })
+
+  "{drawing}\n{map.legend}"
 }

@@ -1,8 +1,9 @@
 // Answers the player's questions about the wood, as a squirrel would find it.
+import ./cutting { Market, price }
 import ./habitat { sources }
 import ./map
 import ./plot { Plot }
-import ./prose { paragraph, plot_list }
+import ./prose { dollars, paragraph, plot_list }
 import ./routes { can_reach, find_route }
 import ./wood { Wood }
 
@@ -23,13 +24,13 @@ fn den_summary(wood: Wood, den: Plot) -> Text {
   ].join("\n")
 }
 
-pub fn look(wood: Wood, plot: Plot) -> Text {
+pub fn look(wood: Wood, plot: Plot, market: Market) -> Text {
   tree = wood.trees.get(plot) else return "{plot} is {ground(wood, plot)}."
   others = wood.trees.keys().sorted()
   landings = others.filter(other => wood.can_glide(plot, other))
   launches = others.filter(other => wood.can_glide(other, plot))
   var lines: List<Text> = [
-    "{plot}: {tree.species.name}, {tree.height} m.",
+    "{plot}: {tree.species.name}, {tree.height} m, worth {dollars(price(tree.height, market))}.",
     paragraph("  glides to:   ", plot_list(landings)),
     paragraph("  glides from: ", plot_list(launches)),
   ]

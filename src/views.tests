@@ -1,8 +1,8 @@
 import ./drawings { at, drawn }
 
 test "a look at a den's tree shows its glides, food and mates" {
-  expect look(drawn("*12 Y24@ ~ ^15o"), at("B1")) == """
-    B1: aspen, 24 m.
+  expect look(drawn("*12 Y24@ ~ ^15o"), at("B1"), 100) == """
+    B1: aspen, 24 m, worth $276.
       glides to:   A1 D1
       glides from: A1
     Pip's hollow at B1
@@ -12,7 +12,7 @@ test "a look at a den's tree shows its glides, food and mates" {
 }
 
 test "a look at a plot without a tree says what's there" {
-  expect ["A1", "B1", "C1"].map(name => look(drawn("~"), at(name)))
+  expect ["A1", "B1", "C1"].map(name => look(drawn("~"), at(name), 100))
     == ["A1 is the brook.", "B1 is bare ground on the bank.", "C1 is bare ground."]
 }
 

@@ -36,7 +36,7 @@ pub fn Wood.without(self, fallen: Set<Plot>) -> Wood {
     result.trees.get(plot) == if fallen.has(plot) { none } else { @trees.get(plot) }
   }
 
-  Wood { ..self, trees: @trees.filter((plot, _) => not fallen.has(plot)) }
+  Wood { ..copy self, trees: @trees.filter((plot, _) => not fallen.has(plot)) }
 }
 
 // A squirrel climbs to the top of one tree and lands at the foot of another, so only the height of

@@ -1,0 +1,46 @@
+import ./drawings { at, drawn_game }
+
+fn session_in(drawing: Str) -> Session { Session { game: drawn_game(drawing) } }
+
+test "the question names each den that the cut would isolate, and what it would lose" {
+  var session = session_in("*10 Y20@ . ^20 . Y20@ . ^20o . . . . ^10o *10")
+  expect session.respond("mark d1 h1 n1") == "3 trees marked, worth $340."
+  expect session.respond("cut") == """
+    Felling 3 trees pays $340: D1 H1 N1
+    WARNING: this would isolate 4 dens.
+      Pip's hollow at B1: no round trip to a mate
+      Moss's hollow at F1: no round trip to food or to a mate
+      the empty box at H1: felled with its tree
+      the empty box at M1: no round trip to food
+    Cut? (yes/no)
+    """
+}
+
+test "a harmless cut is confirmed too" {
+  var session = session_in("*10 Y20@ ^30")
+  _ = session.respond("mark c1")
+  expect session.respond("map").contains("^30x")
+  expect session.respond("cut")
+    == "Felling 1 tree pays $540: C1\nNo den would be isolated.\nCut? (yes/no)"
+  expect session.game.wood.trees.has(at("C1"))
+  expect session.respond("yes") == "Timber! The mill pays $540, and you have $940."
+  expect not session.game.wood.trees.has(at("C1"))
+}
+
+test "any answer but yes calls the cut off, and a later yes doesn't revive it" {
+  var session = session_in("^30 ^30")
+  _ = session.respond("mark a1")
+  _ = session.respond("cut")
+  answer = each("no", "", "yes please", "mark b1", "map")
+  expect session.respond(answer).starts_with("Nothing was cut, and the marks stay.")
+  expect session.respond("yes") == "There's no question to answer."
+  expect session.game.wood.trees.size == 2 and session.game.marked.has(at("A1"))
+}
+
+test "a refused mark doesn't stop the others" {
+  var session = session_in("Y20@ ^10")
+  expect session.respond("mark a1 b1")
+    == "Not A1: a family lives in that tree, and the law protects it.\n1 tree marked, worth $20."
+  expect session.respond("unmark all") == "No trees are marked."
+  expect session.respond("cut") == "Mark some trees first, as in: mark C4 D5"
+}
