@@ -1,6 +1,7 @@
 // Reads the lines that the player types.
 import printf
 import ./plot { Plot }
+import ./tree { Species }
 
 pub type Command =
   | map
@@ -14,6 +15,8 @@ pub type Command =
   | cut
   | yes
   | no
+  | plant(Species, List<Plot>)
+  | box(Plot)
   | help
   | quit
 
@@ -28,6 +31,8 @@ pub const help = """
   mark C4 D5          mark trees for felling
   unmark C4 D5        take marks off, or all of them with "unmark all"
   cut                 see what the marked trees pay and isolate, then confirm
+  plant aspen C4 D5   plant seedlings of spruce, aspen or willow
+  box C4              hang a nest box
   help, quit
   """
 
@@ -47,11 +52,18 @@ pub fn parse(line: Str) -> Command {
     ["cut"] => :cut
     ["yes" | "y"] => :yes
     ["no" | "n"] => :no
+    ["plant", species, _, ..] => :plant(parse_species(species), parse_plots(words[2..]))
+    ["box", name] => :box(parse_plot(name))
     ["help" | "?"] => :help
     ["quit"] => :quit
     [verb, ..] => fail Misread { advice: advice_for(verb) }
     [] => fail Misread { advice: "Type help for the commands." }
   }
+}
+
+fn parse_species(name: Str) -> Species {
+  Species.from_name(name)
+    else fail Misread { advice: "Name a species first: spruce, aspen or willow." }
 }
 
 fn parse_plots(names: [Str]) -> List<Plot> { names.map(name => parse_plot(name)) }

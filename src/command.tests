@@ -7,6 +7,10 @@ test "case, commas and extra spaces don't matter" {
 test "a line that can't be read gets advice" {
   expect parse("look") fails Misread { advice: "Try it like this: look C4" }
   expect parse("look z9") fails Misread { advice: "\"z9\" isn't a plot from A1 to N9." }
+  expect parse("plant c4 d5") fails Misread {
+    advice: "Name a species first: spruce, aspen or willow.",
+  }
+
   expect parse("fly") fails Misread { advice: "\"fly\" isn't a command. Type help for the list." }
 }
 

@@ -3,15 +3,21 @@ import random { Rng }
 import ./cutting { Market, price }
 import ./landscape
 import ./plot { Plot }
+import ./tree { Den, Species, Tree }
 import ./wood { Wood }
 
 const starting_cash = 400
+pub const seedling_cost = 30
+pub const box_cost = 80
+pub const seedlings_per_year = 5
+const seedling_height = 2
 
 pub type Game {
   pub readonly wood: Wood,
   pub readonly marked: Set<Plot> = Set(),
   pub readonly cash: Int = starting_cash,
   pub readonly market: Market = 100,
+  pub readonly seedlings_left: Size = seedlings_per_year,
   rng: Rng,
 }
   // No family's tree is ever marked for felling.
@@ -21,6 +27,13 @@ pub table Refusal | reason: Str {
   no_tree         | "there's no tree there"
   protected       | "a family lives in that tree, and the law protects it"
   not_marked      | "it isn't marked"
+  in_brook        | "that's the brook"
+  has_tree        | "a tree already stands there"
+  too_dry         | "willows only take on the bank, next to the brook"
+  no_seedlings    | "the nursery has no more seedlings until next year"
+  unfit_for_box   | "a box needs a spruce or an aspen of at least 10 m"
+  in_territory    | "there's a den less than 30 m away"
+  no_money        | "you can't afford it"
 }
 
 pub fn Game.new(seed: u32) -> Game {
@@ -59,4 +72,35 @@ pub fn Game.fell_marked(edit self) {
   @cash += @quote()
   @wood = @wood.without(@marked)
   @marked.clear()
+}
+
+pub fn Game.plant(edit self, species: Species, plot: Plot) {
+  claim if fails { identical(self, old self) }
+  claim if succeeds { @cash == old @cash - seedling_cost and @cash >= 0 }
+  claim if succeeds { not (old @wood).trees.has(plot) and @wood.trees.has(plot) }
+
+  if @wood.brook.has(plot) { fail Refusal.in_brook }
+  if @wood.trees.has(plot) { fail Refusal.has_tree }
+  if species == :willow and not @wood.is_bank(plot) { fail Refusal.too_dry }
+  if @seedlings_left == 0 { fail Refusal.no_seedlings }
+  if @cash < seedling_cost { fail Refusal.no_money }
+
+  @cash -= seedling_cost
+  @seedlings_left -= 1
+  @wood.trees[plot] = Tree { species, height: seedling_height }
+}
+
+pub fn Game.hang_box(edit self, plot: Plot) {
+  claim if fails { identical(self, old self) }
+  claim if succeeds {
+    @cash == old @cash - box_cost and @cash >= 0 and @wood.has_den(plot)
+  }
+
+  tree = @wood.trees.get(plot) else fail Refusal.no_tree
+  if not tree.can_hold_box() { fail Refusal.unfit_for_box }
+  if @wood.den_near(plot) is not none { fail Refusal.in_territory }
+  if @cash < box_cost { fail Refusal.no_money }
+
+  @cash -= box_cost
+  @wood.trees[plot].den = Den { kind: :box }
 }

@@ -15,3 +15,35 @@ test "bare ground and a family's tree can't be marked" {
   expect game.mark(at("B1")) fails :protected
   expect game.unmark(at("B1")) fails :not_marked
 }
+
+test "a seedling needs bare ground, and a willow needs the bank" {
+  var game = drawn_game("~ . . ^10")
+  expect game.plant(:aspen, at("A1")) fails :in_brook
+  expect game.plant(:aspen, at("D1")) fails :has_tree
+  expect game.plant(:willow, at("C1")) fails :too_dry
+  game.plant(:willow, at("B1"))
+  expect game.wood.trees[at("B1")] == Tree { species: :willow, height: 2 }
+  expect game.cash == starting_cash - 30
+}
+
+test "the nursery sells five seedlings a year" {
+  var game = drawn_game(".")
+  for plot in plots("A1 A2 A3 A4 A5") { game.plant(:spruce, plot) }
+  expect game.plant(:spruce, at("A6")) fails :no_seedlings
+}
+
+test "a box needs a sturdy tree, at least 30 m from every other den" {
+  var game = drawn_game("Y20@ . ^10 ^10 . . *12 ^9")
+  expect game.hang_box(at("B1")) fails :no_tree
+  expect game.hang_box(at(each("A1", "C1"))) fails :in_territory
+  expect game.hang_box(at(each("G1", "H1"))) fails :unfit_for_box
+  game.hang_box(at("D1"))
+  expect game.wood.dens() == plots("A1 D1") and game.cash == starting_cash - 80
+}
+
+test "nothing is bought on credit" {
+  var game = drawn_game("^10")
+  game.cash = 29
+  expect game.plant(:spruce, at("B1")) fails :no_money
+  expect game.hang_box(at("A1")) fails :no_money
+}

@@ -5,6 +5,7 @@ import ./game { Game, Refusal }
 import ./map
 import ./plot { Plot }
 import ./prose { dollars }
+import ./tree { Species }
 import ./views
 
 pub type Session { game: Game, pub readonly state: State = :playing }
@@ -47,6 +48,8 @@ fn Session.obey(edit self, order: Command) -> Text {
     }
     :cut => @ask_to_cut()
     :yes | :no => "There's no question to answer."
+    :plant(species, plots) => @plant(species, plots)
+    :box(plot) => @hang_box(plot)
     :help => command.help
     :quit => {
       @state = :over
@@ -59,11 +62,13 @@ fn Session.obey(edit self, order: Command) -> Text {
 fn try_each(plots: [Plot], act: fn(Plot) fails Refusal) -> Text {
   var refusals = ""
   for plot in plots {
-    act(plot) catch refusal { refusals.add("Not {plot}: {refusal.reason}.\n") }
+    act(plot) catch refusal { refusals.add("{refusal_line(plot, refusal)}\n") }
   }
 
   refusals
 }
+
+fn refusal_line(plot: Plot, refusal: Refusal) -> Text { "Not {plot}: {refusal.reason}." }
 
 fn Session.marks(self) -> Text {
   if @game.marked.is_empty() { return "No trees are marked." }
@@ -80,6 +85,19 @@ fn Session.cut(edit self) -> Text {
   pay = @game.quote()
   @game.fell_marked()
   "Timber! The mill pays {dollars(pay)}, and you have {dollars(@game.cash)}."
+}
+
+fn Session.plant(edit self, species: Species, plots: [Plot]) -> Text {
+  had = @game.seedlings_left
+  refusals = try_each(plots, plot => @game.plant(species, plot))
+  planted = (had - @game.seedlings_left).with_noun(species.name)
+  left = @game.seedlings_left.with_noun("seedling")
+  "{refusals}Planted {planted}. You have {dollars(@game.cash)}, and {left} left this year."
+}
+
+fn Session.hang_box(edit self, plot: Plot) -> Text {
+  @game.hang_box(plot) catch refusal { return refusal_line(plot, refusal) }
+  "The box is up, and you have {dollars(@game.cash)}.\n{views.den_summary(@game.wood, plot)}"
 }
 
 fn Session.map(self) -> Text {

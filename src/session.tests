@@ -44,3 +44,18 @@ test "a refused mark doesn't stop the others" {
   expect session.respond("unmark all") == "No trees are marked."
   expect session.respond("cut") == "Mark some trees first, as in: mark C4 D5"
 }
+
+test "planting says what was refused, and what's left" {
+  var session = session_in("~")
+  expect session.respond("plant willow b1 c1 b2") == """
+    Not C1: willows only take on the bank, next to the brook.
+    Planted 2 willows. You have $340, and 3 seedlings left this year.
+    """
+}
+
+test "a new box comes with its prospects" {
+  var session = session_in("^10 *10")
+  expect session.respond("box a1")
+    == "The box is up, and you have $320.\nthe empty box at A1\n  food:  B1\n  mates: none"
+  expect session.respond("box a1") == "Not A1: there's a den less than 30 m away."
+}

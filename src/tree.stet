@@ -38,3 +38,5 @@ pub fn Tree.family(self) -> Family? { (try @den).family }
 
 // Woodpeckers only dig into large aspens.
 pub fn Tree.can_have_hollow(self) -> Bool { @species == :aspen and @height >= 20 }
+
+pub fn Tree.can_hold_box(self) -> Bool { @species != :willow and @is_grown() }

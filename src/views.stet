@@ -16,7 +16,7 @@ pub fn den_title(wood: Wood, plot: Plot) -> Text {
 
 pub fn dens(wood: Wood) -> Text { wood.dens().map(den => den_summary(wood, den)).join("\n") }
 
-fn den_summary(wood: Wood, den: Plot) -> Text {
+pub fn den_summary(wood: Wood, den: Plot) -> Text {
   [
     "{den_title(wood, den)}",
     paragraph("  food:  ", plot_list(sources(wood, den, :food))),
