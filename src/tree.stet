@@ -2,10 +2,13 @@
 
 pub type Height = Int where 1 <= it <= 32  // In metres.
 
-pub table Species | symbol: Char {
-  spruce          | '^'
-  aspen           | 'Y'
-  willow          | '*'
+// A tree grows by `spurt` each year until it's `young_until` tall, and then by a metre a year until
+// it's `full_height`. From then on it's old, and `frailty` adds to its risk of windfall.
+pub table Species | symbol: Char | spurt: Height | young_until: Height | full_height: Height
+    | frailty: u8 {
+  spruce | '^' | 2 | 20 | 32 | 2
+  aspen  | 'Y' | 3 | 17 | 24 | 4
+  willow | '*' | 2 | 10 | 15 | 7
 }
 
 // A shorter tree is a sapling, from which no other tree is in reach.
@@ -31,6 +34,16 @@ pub fn Family.name(self) -> Text {
 }
 
 pub fn Tree.is_grown(self) -> Bool { @height >= grown_height }
+
+pub fn Tree.is_old(self) -> Bool { @height >= @species.full_height }
+
+pub fn Tree.grow(edit self) {
+  if @height < @species.young_until {
+    @height += @species.spurt
+  } else if not @is_old() {
+    @height += 1
+  }
+}
 
 pub fn Tree.bears_food(self) -> Bool { @species == :willow and @is_grown() }
 

@@ -3,6 +3,7 @@ import ./drawings { at, drawn }
 test "a look at a den's tree shows its glides, food and mates" {
   expect look(drawn("*12 Y24@ ~ ^15o"), at("B1"), 100) == """
     B1: aspen, 24 m, worth $276.
+      windfall:    0% in a windy year
       glides to:   A1 D1
       glides from: A1
     Pip's hollow at B1
