@@ -17,6 +17,7 @@ pub type Command =
   | no
   | plant(Species, List<Plot>)
   | box(Plot)
+  | next
   | help
   | quit
 
@@ -33,6 +34,7 @@ pub const help = """
   cut                 see what the marked trees pay and isolate, then confirm
   plant aspen C4 D5   plant seedlings of spruce, aspen or willow
   box C4              hang a nest box
+  next                end the year, and read the survey
   help, quit
   """
 
@@ -54,6 +56,7 @@ pub fn parse(line: Str) -> Command {
     ["no" | "n"] => :no
     ["plant", species, _, ..] => :plant(parse_species(species), parse_plots(words[2..]))
     ["box", name] => :box(parse_plot(name))
+    ["next"] => :next
     ["help" | "?"] => :help
     ["quit"] => :quit
     [verb, ..] => fail Misread { advice: advice_for(verb) }

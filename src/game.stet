@@ -3,10 +3,14 @@ import random { Rng }
 import ./cutting { Market, price }
 import ./landscape
 import ./plot { Plot }
+import ./survey { Accounts, Survey }
 import ./tree { Den, Species, Tree }
+import ./weather
 import ./wood { Wood }
 
 const starting_cash = 400
+pub const living_cost = 900
+const salvage_divisor = 4  // A blown-down tree fetches a quarter of its price.
 pub const seedling_cost = 30
 pub const box_cost = 80
 pub const seedlings_per_year = 5
@@ -15,7 +19,8 @@ const seedling_height = 2
 pub type Game {
   pub readonly wood: Wood,
   pub readonly marked: Set<Plot> = Set(),
-  pub readonly cash: Int = starting_cash,
+  pub readonly year: Int = 1,
+  accounts: Accounts = Accounts { opening_cash: starting_cash },
   pub readonly market: Market = 100,
   pub readonly seedlings_left: Size = seedlings_per_year,
   rng: Rng,
@@ -44,6 +49,8 @@ pub fn Game.new(seed: u32) -> Game {
 
 pub fn Game.in_wood(take wood: Wood, take rng: Rng) -> Game { Game { wood, rng } }
 
+pub fn Game.cash(self) -> Int { @accounts.cash() }
+
 pub fn Game.mark(edit self, plot: Plot) {
   claim succeeds == (@wood.trees.has(plot) and @wood.family_at(plot) is none)
   claim if succeeds { @marked.has(plot) } else { identical(self, old self) }
@@ -60,32 +67,37 @@ pub fn Game.unmark(edit self, plot: Plot) {
 pub fn Game.unmark_all(edit self) { @marked.clear() }
 
 // Returns what the mill would pay for the marked trees.
-pub fn Game.quote(self) -> Int {
-  @marked.keys().sum(plot => price(@wood.trees[plot].height, @market))
+pub fn Game.quote(self) -> Int { @worth(@marked) }
+
+fn Game.worth(self, plots: Set<Plot>) -> Int {
+  plots.keys().sum(plot => price(@wood.trees[plot].height, @market))
 }
 
 pub fn Game.fell_marked(edit self) {
-  claim @cash == old @cash + (old self).quote()
+  claim @cash() == (old self).cash() + (old self).quote()
   claim identical(@wood, (old @wood).without(old @marked))
   claim every plot: Plot { @wood.family_at(plot) == (old @wood).family_at(plot) }
 
-  @cash += @quote()
+  @accounts.timber += @quote()
   @wood = @wood.without(@marked)
   @marked.clear()
 }
 
 pub fn Game.plant(edit self, species: Species, plot: Plot) {
   claim if fails { identical(self, old self) }
-  claim if succeeds { @cash == old @cash - seedling_cost and @cash >= 0 }
+  claim if succeeds {
+    @cash() == (old self).cash() - seedling_cost and @cash() >= 0
+  }
+
   claim if succeeds { not (old @wood).trees.has(plot) and @wood.trees.has(plot) }
 
   if @wood.brook.has(plot) { fail Refusal.in_brook }
   if @wood.trees.has(plot) { fail Refusal.has_tree }
   if species == :willow and not @wood.is_bank(plot) { fail Refusal.too_dry }
   if @seedlings_left == 0 { fail Refusal.no_seedlings }
-  if @cash < seedling_cost { fail Refusal.no_money }
+  if @cash() < seedling_cost { fail Refusal.no_money }
 
-  @cash -= seedling_cost
+  @accounts.supplies += seedling_cost
   @seedlings_left -= 1
   @wood.trees[plot] = Tree { species, height: seedling_height }
 }
@@ -93,14 +105,46 @@ pub fn Game.plant(edit self, species: Species, plot: Plot) {
 pub fn Game.hang_box(edit self, plot: Plot) {
   claim if fails { identical(self, old self) }
   claim if succeeds {
-    @cash == old @cash - box_cost and @cash >= 0 and @wood.has_den(plot)
+    @cash() == (old self).cash() - box_cost and @cash() >= 0 and @wood.has_den(plot)
   }
 
   tree = @wood.trees.get(plot) else fail Refusal.no_tree
   if not tree.can_hold_box() { fail Refusal.unfit_for_box }
   if @wood.den_near(plot) is not none { fail Refusal.in_territory }
-  if @cash < box_cost { fail Refusal.no_money }
+  if @cash() < box_cost { fail Refusal.no_money }
 
-  @cash -= box_cost
+  @accounts.supplies += box_cost
   @wood.trees[plot].den = Den { kind: :box }
+}
+
+// The marks have to be dealt with first, or a family could move into a marked tree.
+pub fn Game.end_year(edit self) -> Survey {
+  require @marked.is_empty()
+  claim result.accounts.timber == old @accounts.timber
+  claim result.accounts.living == old @accounts.living + living_cost
+  claim @cash() == result.accounts.cash()
+
+  weather.grow(edit @wood)
+  sky = weather.draw_weather(edit @rng)
+  fallen = weather.windfall(@wood, sky, edit @rng)
+  @accounts.salvage += @worth(fallen) / salvage_divisor
+  @accounts.living += living_cost
+  dens_blown_down = @wood.dens().filter(den => fallen.has(den))
+  @wood = @wood.without(fallen)
+  new_hollows = weather.dig_hollows(edit @wood, edit @rng)
+
+  survey = Survey {
+    year: @year,
+    accounts: @accounts,
+    weather: sky,
+    blown_down: fallen.keys(),
+    dens_blown_down,
+    new_hollows,
+  }
+
+  @year += 1
+  @accounts = Accounts { opening_cash: @cash() }
+  @market = @rng.between(80, 120)
+  @seedlings_left = seedlings_per_year
+  survey
 }

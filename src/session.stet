@@ -1,7 +1,7 @@
 // The conversation with the player: a line comes in, and some lines go out.
 import ./command { Command }
 import ./cut_notice
-import ./game { Game, Refusal }
+import ./game { Game, Refusal, living_cost }
 import ./map
 import ./plot { Plot }
 import ./prose { dollars }
@@ -50,6 +50,7 @@ fn Session.obey(edit self, order: Command) -> Text {
     :yes | :no => "There's no question to answer."
     :plant(species, plots) => @plant(species, plots)
     :box(plot) => @hang_box(plot)
+    :next => @end_year()
     :help => command.help
     :quit => {
       @state = :over
@@ -84,7 +85,7 @@ fn Session.ask_to_cut(edit self) -> Text {
 fn Session.cut(edit self) -> Text {
   pay = @game.quote()
   @game.fell_marked()
-  "Timber! The mill pays {dollars(pay)}, and you have {dollars(@game.cash)}."
+  "Timber! The mill pays {dollars(pay)}, and you have {dollars(@game.cash())}."
 }
 
 fn Session.plant(edit self, species: Species, plots: [Plot]) -> Text {
@@ -92,12 +93,21 @@ fn Session.plant(edit self, species: Species, plots: [Plot]) -> Text {
   refusals = try_each(plots, plot => @game.plant(species, plot))
   planted = (had - @game.seedlings_left).with_noun(species.name)
   left = @game.seedlings_left.with_noun("seedling")
-  "{refusals}Planted {planted}. You have {dollars(@game.cash)}, and {left} left this year."
+  "{refusals}Planted {planted}. You have {dollars(@game.cash())}, and {left} left this year."
 }
 
 fn Session.hang_box(edit self, plot: Plot) -> Text {
   @game.hang_box(plot) catch refusal { return refusal_line(plot, refusal) }
-  "The box is up, and you have {dollars(@game.cash)}.\n{views.den_summary(@game.wood, plot)}"
+  "The box is up, and you have {dollars(@game.cash())}.\n{views.den_summary(@game.wood, plot)}"
+}
+
+fn Session.end_year(edit self) -> Text {
+  if not @game.marked.is_empty() {
+    return "Some trees are still marked. Type cut, or unmark all."
+  }
+
+  survey = @game.end_year()
+  "{survey.report()}\n\n{@map()}"
 }
 
 fn Session.map(self) -> Text {
@@ -105,5 +115,10 @@ fn Session.map(self) -> Text {
     if @game.marked.has(plot) { 'x' } else { map.den_badge(tree) }
   })
 
-  "{drawing}\n{map.legend}"
+  "{@heading()}\n{drawing}\n{map.legend}"
+}
+
+fn Session.heading(self) -> Text {
+  money = "You have {dollars(@game.cash())}, and need {dollars(living_cost)} to live."
+  "Year {@game.year}. {money} The mill pays {@game.market}%."
 }

@@ -59,3 +59,13 @@ test "a new box comes with its prospects" {
     == "The box is up, and you have $320.\nthe empty box at A1\n  food:  B1\n  mates: none"
   expect session.respond("box a1") == "Not A1: there's a den less than 30 m away."
 }
+
+test "a year can't end while trees are marked" {
+  var session = session_in("^30 ^30")
+  _ = session.respond("mark a1")
+  expect session.respond("next") == "Some trees are still marked. Type cut, or unmark all."
+  _ = session.respond("cut")
+  _ = session.respond("y")
+  reply = session.respond("next")
+  expect reply.starts_with("=== Survey of year 1 ===") and reply.contains("\nYear 2. You have $40,")
+}
