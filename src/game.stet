@@ -1,6 +1,7 @@
 // The state of a game, and what the player can do to it.
 import random { Rng }
 import ./cutting { Market, price }
+import ./families { History }
 import ./landscape
 import ./plot { Plot }
 import ./survey { Accounts, Survey }
@@ -23,6 +24,7 @@ pub type Game {
   accounts: Accounts = Accounts { opening_cash: starting_cash },
   pub readonly market: Market = 100,
   pub readonly seedlings_left: Size = seedlings_per_year,
+  wood_at_new_year: Wood,
   rng: Rng,
 }
   // No family's tree is ever marked for felling.
@@ -47,7 +49,9 @@ pub fn Game.new(seed: u32) -> Game {
   Game.in_wood(wood, rng)
 }
 
-pub fn Game.in_wood(take wood: Wood, take rng: Rng) -> Game { Game { wood, rng } }
+pub fn Game.in_wood(take wood: Wood, take rng: Rng) -> Game {
+  Game { wood_at_new_year: wood, wood, rng }
+}
 
 pub fn Game.cash(self) -> Int { @accounts.cash() }
 
@@ -130,8 +134,12 @@ pub fn Game.end_year(edit self) -> Survey {
   @accounts.salvage += @worth(fallen) / salvage_divisor
   @accounts.living += living_cost
   dens_blown_down = @wood.dens().filter(den => fallen.has(den))
+  before_wind = @wood
   @wood = @wood.without(fallen)
   new_hollows = weather.dig_hollows(edit @wood, edit @rng)
+
+  history = History { before_cutting: @wood_at_new_year, before_wind, after_wind: @wood }
+  news = families.seek_food(edit @wood, history)
 
   survey = Survey {
     year: @year,
@@ -140,9 +148,11 @@ pub fn Game.end_year(edit self) -> Survey {
     blown_down: fallen.keys(),
     dens_blown_down,
     new_hollows,
+    news,
   }
 
   @year += 1
+  @wood_at_new_year = @wood
   @accounts = Accounts { opening_cash: @cash() }
   @market = @rng.between(80, 120)
   @seedlings_left = seedlings_per_year

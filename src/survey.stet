@@ -1,4 +1,5 @@
 // The annual survey, and how it reads.
+import ./families { Event, News }
 import ./plot { Plot }
 import ./prose { dollars, paragraph, plot_list }
 import ./weather { Weather }
@@ -21,10 +22,16 @@ pub data Survey {
   blown_down: List<Plot>,
   dens_blown_down: List<Plot>,
   new_hollows: List<Plot>,
+  news: List<News>,
 }
 
 pub fn Survey.report(self) -> Text {
-  ["=== Survey of year {@year} ===", @money_section(), @wood_section()].join("\n")
+  var lines: List<Text> = ["=== Survey of year {@year} ===", @money_section(), @wood_section()]
+  for item in @news {
+    lines.push(paragraph("  {item.den} {item.family.name()}: ", describe(item.event)))
+  }
+
+  lines.join("\n")
 }
 
 fn Survey.money_section(self) -> Text {
@@ -41,4 +48,13 @@ fn Survey.wood_section(self) -> Text {
   for den in @dens_blown_down { text.add("\nThe empty den at {den} fell with its tree.") }
   for den in @new_hollows { text.add("\nWoodpeckers have left a new hollow at {den}.") }
   paragraph("Wood:     ", text)
+}
+
+fn describe(event: Event) -> Text {
+  match event {
+    :stranded(cause) => "STRANDED by {cause.name}, with no round trip to food. They'll starve next year without one, or a den with food to escape to."
+    :escaped(some(cause), to) => "stranded by {cause.name}, but escaped to {to}."
+    :escaped(none, to) => "stranded since last year, but escaped to {to}."
+    :starved => "stranded for a second year, and STARVED."
+  }
 }

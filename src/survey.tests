@@ -1,6 +1,11 @@
-import ./drawings { plots }
+import ./drawings { at, plots }
+import ./tree { Family }
 
-test "the survey shows the year's money and weather" {
+fn news(number: Size, den: Str, event: Event) -> News {
+  News { family: Family { number }, den: at(den), event }
+}
+
+test "the survey shows the year's money, weather and families" {
   survey = Survey {
     year: 3,
     accounts: Accounts { opening_cash: 400, timber: 1500, salvage: 40, supplies: 110, living: 900 },
@@ -8,6 +13,7 @@ test "the survey shows the year's money and weather" {
     blown_down: plots("C4 H2"),
     dens_blown_down: plots("H2"),
     new_hollows: plots("M7"),
+    news: [news(0, "B2", :stranded(:windfall)), news(1, "E5", :escaped(:cutting, at("K1")))],
   }
 
   expect survey.report() == """
@@ -18,5 +24,8 @@ test "the survey shows the year's money and weather" {
     Wood:     A year of gales. Blown down: C4 H2.
               The empty den at H2 fell with its tree.
               Woodpeckers have left a new hollow at M7.
+      B2 Pip: STRANDED by windfall, with no round trip to food. They'll starve next
+              year without one, or a den with food to escape to.
+      E5 Moss: stranded by cutting, but escaped to K1.
     """
 }

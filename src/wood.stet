@@ -19,6 +19,11 @@ pub fn Wood.has_den(self, plot: Plot) -> Bool {
 
 pub fn Wood.family_at(self, plot: Plot) -> Family? { (try @trees.get(plot)).family() }
 
+pub fn Wood.set_family(edit self, plot: Plot, family: Family?) {
+  edit den = @trees[plot].den else panic("a family needs a den")
+  den.family = family
+}
+
 // Returns the dens that have a family.
 pub fn Wood.homes(self) -> List<Plot> { @dens().filter(den => @family_at(den) is not none) }
 
