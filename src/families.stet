@@ -1,10 +1,14 @@
 // The squirrels' year: finding food, breeding and leaving home.
+import random { Rng }
 import ./cutting { loses }
-import ./habitat { Need, has_access }
+import ./habitat { Need, has_access, sources }
 import ./plot { Plot }
 import ./routes { can_reach }
 import ./tree { Family }
 import ./wood { Wood }
+
+pub const willows_per_litter = 2
+pub const max_barren_years = 4  // A family dies out after this many years in a row with no litter.
 
 // The wood at three points in the year, which show what's to blame for a loss.
 pub data History { before_cutting: Wood, before_wind: Wood, after_wind: Wood }
@@ -18,6 +22,12 @@ pub type Event =
   | stranded(Cause)
   | escaped(Cause?, to: Plot)  // There's no cause if it was stranded last year.
   | starved
+  | litter(kits: Size)
+  | no_litter(Hardship, years_left: Size)
+  | died_out(Hardship)
+  | settled(parent: Family)
+
+pub type Hardship = no_mate(Cause?) | too_few_willows
 
 // A family with no usable food moves house if it can. If it can't, its stores last one winter.
 pub fn seek_food(edit wood: Wood, history: History) -> List<News> {
@@ -43,6 +53,55 @@ pub fn seek_food(edit wood: Wood, history: History) -> List<News> {
     }
 
     news.push(News { family, den, event })
+  }
+
+  news
+}
+
+// Each family that isn't stranded tries for a litter. Older families choose their willows first.
+pub fn breed(edit wood: Wood, history: History, edit rng: Rng) -> List<News> {
+  spring = wood  // A family that dies out this year is still a mate to the others.
+  var news = List<News>(), eaten = Set<Plot>()
+  for (den, family) in by_seniority(spring) {
+    if family.is_stranded { continue }
+    willows = sources(spring, den, :food).filter(willow => not eaten.has(willow))
+    event: Event = if not has_access(spring, den, :mate) {
+      go_without_litter(edit wood, den, family, :no_mate(blame(history, den, :mate)))
+    } else if willows.size < willows_per_litter {
+      go_without_litter(edit wood, den, family, :too_few_willows)
+    } else {
+      eaten.extend(willows[..willows_per_litter])
+      wood.set_family(den, Family { ..family, barren_years: 0 })
+      :litter(rng.between(2, 4))
+    }
+
+    news.push(News { family, den, event })
+  }
+
+  news
+}
+
+fn go_without_litter(edit wood: Wood, den: Plot, family: Family, hardship: Hardship) -> Event {
+  barren_years = family.barren_years + 1
+  if barren_years >= max_barren_years {
+    wood.set_family(den, none)
+    return :died_out(hardship)
+  }
+
+  wood.set_family(den, Family { ..family, barren_years })
+  :no_litter(hardship, max_barren_years - barren_years)
+}
+
+// One kit from each litter starts a family, if there's a den for it. The rest leave the woodlot.
+pub fn disperse(edit wood: Wood, births: [News], edit families_so_far: Size) -> List<News> {
+  var news = List<News>()
+  for birth in births {
+    if birth.event is :litter(_) and new_home(wood, birth.den) is some(den) {
+      family = Family { number: families_so_far }
+      families_so_far += 1
+      wood.set_family(den, family)
+      news.push(News { family, den, event: :settled(birth.family) })
+    }
   }
 
   news

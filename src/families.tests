@@ -1,3 +1,4 @@
+import random
 import ./drawings { at, drawn, plots }
 
 // The wood once the trees in `cut` have been felled, and then those in `blown` have come down.
@@ -48,4 +49,51 @@ test "when two families need one refuge, the older gets it" {
   (_, events) =
     after_seeking_food(year_in(drawn("*10 ^30@ . . ^10o . . ^30@ *10\n. . . . *10"), cut: "A1 I1"))
   expect events == [:escaped(:cutting, at("E1")), :stranded(:cutting)]
+}
+
+fn breed_in(edit wood: Wood, cut: Str = "") -> List<News> {
+  history = year_in(wood, cut)
+  wood = history.after_wind
+  var rng = random.new(1)
+  breed(edit wood, history, edit rng)
+}
+
+test "each litter takes two willows, and the older family eats first" {
+  var wood = drawn("Y20@ *10 *10 *10 Y20@")
+  expect breed_in(edit wood).map(item => item.event)
+    is [:litter(2..=4), :no_litter(:too_few_willows, 3)]
+  wood = drawn("Y20@ *10 *10 *10 Y20@ *10")
+  expect breed_in(edit wood).map(item => item.event) is [:litter(2..=4), :litter(2..=4)]
+}
+
+test "a willow with no way back feeds no litter" {
+  var wood = drawn("*10 Y20@ . Y20@ . *10")
+  expect breed_in(edit wood).all(item => item.event == :no_litter(:too_few_willows, 3))
+}
+
+test "families that are cut off from each other count down, and die out" {
+  var wood = drawn("*10 *10 Y20@ . ^20 . Y20@ *10 *10")
+  expect breed_in(edit wood, cut: "E1").map(item => item.event)
+    == List.filled(2, Event.no_litter(:no_mate(:cutting), 3))
+  expect breed_in(edit wood)[0].event == :no_litter(:no_mate(none), 2)
+  expect breed_in(edit wood)[0].event == :no_litter(:no_mate(none), 1)
+  expect breed_in(edit wood).all(item => item.event == :died_out(:no_mate(none)))
+  expect wood.homes().is_empty()
+}
+
+test "a litter starts the count again" {
+  var wood = drawn("*10 *10 Y20@ . Y20@")
+  wood.set_family(at("C1"), Family { number: 0, barren_years: 3 })
+  _ = breed_in(edit wood)
+  expect wood.family_at(at("C1")) == Family { number: 0 }
+}
+
+test "a kit settles in the nearest den that it can reach, if that has food" {
+  var wood = drawn("*10 *10 Y20@ . ^30@ . . ^10o *10 ^10o\n.\n.\n. . . . ^10o")
+  var families_so_far: Size = 2
+  births = breed_in(edit wood)
+  news = disperse(edit wood, births, edit families_so_far)
+  expect news
+    == [News { family: Family { number: 2 }, den: at("H1"), event: :settled(Family { number: 0 }) }]
+  expect wood.homes() == plots("C1 E1 H1") and families_so_far == 3
 }

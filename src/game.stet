@@ -24,6 +24,8 @@ pub type Game {
   accounts: Accounts = Accounts { opening_cash: starting_cash },
   pub readonly market: Market = 100,
   pub readonly seedlings_left: Size = seedlings_per_year,
+  pub readonly kits_born: Int = 0,
+  families_so_far: Size,
   wood_at_new_year: Wood,
   rng: Rng,
 }
@@ -50,7 +52,7 @@ pub fn Game.new(seed: u32) -> Game {
 }
 
 pub fn Game.in_wood(take wood: Wood, take rng: Rng) -> Game {
-  Game { wood_at_new_year: wood, wood, rng }
+  Game { families_so_far: wood.homes().size, wood_at_new_year: wood, wood, rng }
 }
 
 pub fn Game.cash(self) -> Int { @accounts.cash() }
@@ -139,7 +141,9 @@ pub fn Game.end_year(edit self) -> Survey {
   new_hollows = weather.dig_hollows(edit @wood, edit @rng)
 
   history = History { before_cutting: @wood_at_new_year, before_wind, after_wind: @wood }
-  news = families.seek_food(edit @wood, history)
+  moves = families.seek_food(edit @wood, history)
+  births = families.breed(edit @wood, history, edit @rng)
+  settlers = families.disperse(edit @wood, births, edit @families_so_far)
 
   survey = Survey {
     year: @year,
@@ -148,9 +152,11 @@ pub fn Game.end_year(edit self) -> Survey {
     blown_down: fallen.keys(),
     dens_blown_down,
     new_hollows,
-    news,
+    news: moves + births + settlers,
+    family_count: @wood.homes().size,
   }
 
+  @kits_born += survey.kits()
   @year += 1
   @wood_at_new_year = @wood
   @accounts = Accounts { opening_cash: @cash() }

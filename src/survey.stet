@@ -1,8 +1,10 @@
 // The annual survey, and how it reads.
-import ./families { Event, News }
+import ./families { Event, Hardship, News }
 import ./plot { Plot }
 import ./prose { dollars, paragraph, plot_list }
 import ./weather { Weather }
+
+const name_width = 15
 
 // One year's money, in dollars.
 pub data Accounts {
@@ -23,15 +25,17 @@ pub data Survey {
   dens_blown_down: List<Plot>,
   new_hollows: List<Plot>,
   news: List<News>,
+  family_count: Size,
+}
+
+pub fn Survey.kits(self) -> Int {
+  @news.sum(item => if item.event is :litter(kits) { kits } else { 0 })
 }
 
 pub fn Survey.report(self) -> Text {
-  var lines: List<Text> = ["=== Survey of year {@year} ===", @money_section(), @wood_section()]
-  for item in @news {
-    lines.push(paragraph("  {item.den} {item.family.name()}: ", describe(item.event)))
-  }
-
-  lines.join("\n")
+  ["=== Survey of year {@year} ===", @money_section(), @wood_section(), @squirrel_section()].join(
+    "\n"
+  )
 }
 
 fn Survey.money_section(self) -> Text {
@@ -50,11 +54,38 @@ fn Survey.wood_section(self) -> Text {
   paragraph("Wood:     ", text)
 }
 
+fn Survey.squirrel_section(self) -> Text {
+  litters = @news.count(item => item.event is :litter(_)).with_noun("litter")
+  families = @family_count.with_noun("family", "families")
+  var text = "Wildlife: {litters}, {@kits().with_noun("kit")}. The wood now has {families}."
+  for item in @news {
+    heading = "  {item.den} {item.family.name()} ".pad_end(name_width)
+    text.add("\n{paragraph(heading, describe(item.event))}")
+  }
+
+  text
+}
+
 fn describe(event: Event) -> Text {
   match event {
     :stranded(cause) => "STRANDED by {cause.name}, with no round trip to food. They'll starve next year without one, or a den with food to escape to."
     :escaped(some(cause), to) => "stranded by {cause.name}, but escaped to {to}."
     :escaped(none, to) => "stranded since last year, but escaped to {to}."
     :starved => "stranded for a second year, and STARVED."
+    :litter(kits) => "a litter of {kits}."
+    :no_litter(hardship, 1) =>
+      "no litter: {explain(hardship)}. They'll DIE OUT next year without one."
+    :no_litter(hardship, years_left) =>
+      "no litter: {explain(hardship)}. They can wait {years_left} more years."
+    :died_out(hardship) => "DIED OUT, with no heirs: {explain(hardship)}."
+    :settled(parent) => "a new family, from {parent.name()}'s litter."
+  }
+}
+
+fn explain(hardship: Hardship) -> Text {
+  match hardship {
+    :no_mate(some(cause)) => "STRANDED from all mates by {cause.name}"
+    :no_mate(none) => "no round trip to a mate"
+    :too_few_willows => "too few willows"
   }
 }

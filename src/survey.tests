@@ -13,7 +13,15 @@ test "the survey shows the year's money, weather and families" {
     blown_down: plots("C4 H2"),
     dens_blown_down: plots("H2"),
     new_hollows: plots("M7"),
-    news: [news(0, "B2", :stranded(:windfall)), news(1, "E5", :escaped(:cutting, at("K1")))],
+    news: [
+      news(0, "B2", :stranded(:windfall)),
+      news(1, "E5", :escaped(:cutting, at("K1"))),
+      news(1, "K1", :litter(3)),
+      news(2, "A9", :no_litter(:no_mate(:cutting), 1)),
+      news(3, "K4", :no_litter(:too_few_willows, 2)),
+      news(20, "N1", :settled(Family { number: 1 })),
+    ],
+    family_count: 5,
   }
 
   expect survey.report() == """
@@ -24,8 +32,14 @@ test "the survey shows the year's money, weather and families" {
     Wood:     A year of gales. Blown down: C4 H2.
               The empty den at H2 fell with its tree.
               Woodpeckers have left a new hollow at M7.
-      B2 Pip: STRANDED by windfall, with no round trip to food. They'll starve next
-              year without one, or a den with food to escape to.
-      E5 Moss: stranded by cutting, but escaped to K1.
+    Wildlife: 1 litter, 3 kits. The wood now has 5 families.
+      B2 Pip       STRANDED by windfall, with no round trip to food. They'll starve
+                   next year without one, or a den with food to escape to.
+      E5 Moss      stranded by cutting, but escaped to K1.
+      K1 Moss      a litter of 3.
+      A9 Juno      no litter: STRANDED from all mates by cutting. They'll DIE OUT
+                   next year without one.
+      K4 Fern      no litter: too few willows. They can wait 2 more years.
+      N1 Pip 2     a new family, from Moss's litter.
     """
 }

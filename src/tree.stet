@@ -20,7 +20,7 @@ pub type DenKind = hollow | box
 pub data Den { kind: DenKind, family: Family? = none }
 
 // Families are numbered in the order that they came to the wood.
-pub data Family { number: Size, is_stranded: Bool = false }
+pub data Family { number: Size, is_stranded: Bool = false, barren_years: Size = 0 }
 
 const family_names: List<Text> = [
   "Pip", "Moss", "Juno", "Fern", "Tuuli", "Clover", "Sisu", "Wren", "Nutmeg", "Lumi", "Bramble",
