@@ -18,6 +18,7 @@ pub type Command =
   | plant(Species, List<Plot>)
   | box(Plot)
   | next
+  | rules
   | help
   | quit
 
@@ -35,7 +36,7 @@ pub const help = """
   plant aspen C4 D5   plant seedlings of spruce, aspen or willow
   box C4              hang a nest box
   next                end the year, and read the survey
-  help, quit
+  rules, help, quit
   """
 
 // Case doesn't matter, and commas count as spaces.
@@ -57,6 +58,7 @@ pub fn parse(line: Str) -> Command {
     ["plant", species, _, ..] => :plant(parse_species(species), parse_plots(words[2..]))
     ["box", name] => :box(parse_plot(name))
     ["next"] => :next
+    ["rules"] => :rules
     ["help" | "?"] => :help
     ["quit"] => :quit
     [verb, ..] => fail Misread { advice: advice_for(verb) }

@@ -1,6 +1,8 @@
 // The conversation with the player: a line comes in, and some lines go out.
+import ./briefing
 import ./command { Command }
 import ./cut_notice
+import ./ending { ending, farewell, goal_families, last_year, thriving_families }
 import ./game { Game, Refusal, living_cost }
 import ./map
 import ./plot { Plot }
@@ -10,27 +12,33 @@ import ./views
 
 pub type Session { game: Game, pub readonly state: State = :playing }
 
-// A cut can only be confirmed by the line that comes right after its question.
-pub type State = playing | confirming_cut | over
+// A question can only be answered by the line that comes right after it.
+pub type State = playing | confirming_cut | confirming_ruin | over
 
 pub fn Session.new(seed: u32) -> Session { Session { game: Game.new(seed) } }
 
-pub fn Session.opening(self) -> Text { "{@map()}\nType help for the commands." }
+pub fn Session.opening(self) -> Text { "{briefing.introduction}\n\n{@map()}\n\n{command.help}" }
 
 pub fn Session.respond(edit self, line: Str) -> Text {
   claim if old @state != :confirming_cut { Game.fell_marked never called }
   claim before Game.fell_marked(_) { command.parse returned :yes }
   claim if @state == :confirming_cut { result.ends_with(cut_notice.question(@game)) }
 
-  was_confirming = @state == :confirming_cut
-  @state = :playing
-  notice = if was_confirming { "Nothing was cut, and the marks stay.\n" } else { "" }
+  asked = replace(edit @state, :playing)
+  notice = called_off(asked)
   order = command.parse(line) catch misread { return notice + misread.advice }
   match order {
-    :yes if was_confirming => @cut()
-    :no if was_confirming => notice.trim_end()
+    :yes if asked == :confirming_cut => @cut()
+    :yes if asked == :confirming_ruin => @end_year()
+    :no if asked != :playing => notice.trim_end()
     else => notice + @obey(order)
   }
+}
+
+table called_off(asked: State) -> Str {
+  :confirming_cut   => "Nothing was cut, and the marks stay.\n"
+  :confirming_ruin  => "The year goes on.\n"
+  :playing or :over => ""
 }
 
 fn Session.obey(edit self, order: Command) -> Text {
@@ -50,7 +58,8 @@ fn Session.obey(edit self, order: Command) -> Text {
     :yes | :no => "There's no question to answer."
     :plant(species, plots) => @plant(species, plots)
     :box(plot) => @hang_box(plot)
-    :next => @end_year()
+    :next => @ask_to_end_year()
+    :rules => briefing.rules()
     :help => command.help
     :quit => {
       @state = :over
@@ -101,24 +110,42 @@ fn Session.hang_box(edit self, plot: Plot) -> Text {
   "The box is up, and you have {dollars(@game.cash())}.\n{views.den_summary(@game.wood, plot)}"
 }
 
-fn Session.end_year(edit self) -> Text {
+fn Session.ask_to_end_year(edit self) -> Text {
   if not @game.marked.is_empty() {
     return "Some trees are still marked. Type cut, or unmark all."
   }
 
-  survey = @game.end_year()
-  "{survey.report()}\n\n{@map()}"
+  if @game.cash() >= living_cost { return @end_year() }
+  @state = :confirming_ruin
+  shortfall = dollars(living_cost - @game.cash())
+  """
+    You're {shortfall} short of a living. Unless windfall pays that, you'll lose.
+    End the year anyway? (yes/no)
+    """
 }
 
-fn Session.map(self) -> Text {
-  drawing = map.draw(@game.wood, (plot, tree) => {
-    if @game.marked.has(plot) { 'x' } else { map.den_badge(tree) }
-  })
-
-  "{@heading()}\n{drawing}\n{map.legend}"
+fn Session.end_year(edit self) -> Text {
+  report = @game.end_year().report()
+  how = ending(@game) else return "{report}\n\n{@map()}"
+  @state = :over
+  "{report}\n\n{@drawing()}\n\n{farewell(@game, how)}"
 }
+
+fn Session.map(self) -> Text { "{@heading()}\n{@drawing()}\n{map.legend}" }
 
 fn Session.heading(self) -> Text {
+  thriving = thriving_families(@game.wood)
   money = "You have {dollars(@game.cash())}, and need {dollars(living_cost)} to live."
-  "Year {@game.year}. {money} The mill pays {@game.market}%."
+  """
+    Year {@game.year} of {last_year}. Thriving families: {thriving}, for a goal of {goal_families}.
+    {money} The mill pays {@game.market}% of its usual prices.
+    """
+}
+
+fn Session.drawing(self) -> Text {
+  map.draw(@game.wood, (plot, tree) => if @game.marked.has(plot) {
+    'x'
+  } else {
+    map.den_badge(tree)
+  })
 }

@@ -61,11 +61,35 @@ test "a new box comes with its prospects" {
 }
 
 test "a year can't end while trees are marked" {
-  var session = session_in("^30 ^30")
+  var session = session_in("^30 Y20@ *10")
   _ = session.respond("mark a1")
   expect session.respond("next") == "Some trees are still marked. Type cut, or unmark all."
   _ = session.respond("cut")
   _ = session.respond("y")
   reply = session.respond("next")
-  expect reply.starts_with("=== Survey of year 1 ===") and reply.contains("\nYear 2. You have $40,")
+  expect reply.starts_with("=== Survey of year 1 ===") and reply.contains("\nYear 2 of 20.")
+  expect reply.contains("\nYou have $40,")
+}
+
+test "ending a year without a living takes a yes, and loses the game" {
+  var session = session_in("Y20@ *10")
+  expect session.respond("next").starts_with("You're $500 short of a living.")
+  expect session.respond("no") == "The year goes on." and session.game.year == 1
+  _ = session.respond("next")
+  expect session.respond("yes").contains("the woodlot is sold. You lose.")
+  expect session.state == :over
+}
+
+test "the game is lost when the last family starves" {
+  var session = session_in("Y20@ *10 ^32 ^32 ^32")
+  for line in ["mark b1 c1 d1 e1", "cut", "yes"] { _ = session.respond(line) }
+  expect session.respond("next").contains("A1 Pip       STRANDED by cutting")
+  expect session.respond("next").contains("The last flying squirrel has gone")
+  expect session.state == :over
+}
+
+test "the opening and the rules fit a terminal" {
+  var session = Session.new(1)
+  text = session.opening() + "\n" + session.respond("rules")
+  expect text.lines().all(line => line.size < 80)
 }

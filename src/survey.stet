@@ -68,7 +68,8 @@ fn Survey.squirrel_section(self) -> Text {
 
 fn describe(event: Event) -> Text {
   match event {
-    :stranded(cause) => "STRANDED by {cause.name}, with no round trip to food. They'll starve next year without one, or a den with food to escape to."
+    :stranded(cause) => "STRANDED by {cause.name}, with no round trip to food. "
+      + "They'll starve next year without one, or a den with food to escape to."
     :escaped(some(cause), to) => "stranded by {cause.name}, but escaped to {to}."
     :escaped(none, to) => "stranded since last year, but escaped to {to}."
     :starved => "stranded for a second year, and STARVED."
