@@ -10,11 +10,11 @@ import ./weather
 import ./wood { Wood }
 
 const starting_cash = 400
-pub const living_cost = 900
+pub const living_cost = 700
 const salvage_divisor = 4  // A blown-down tree fetches a quarter of its price.
 pub const seedling_cost = 30
 pub const box_cost = 80
-pub const seedlings_per_year = 5
+pub const seedlings_per_year = 3
 const seedling_height = 2
 
 pub type Game {

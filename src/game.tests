@@ -26,10 +26,10 @@ test "a seedling needs bare ground, and a willow needs the bank" {
   expect game.cash() == starting_cash - 30
 }
 
-test "the nursery sells five seedlings a year" {
+test "the nursery sells three seedlings a year" {
   var game = drawn_game(".")
-  for plot in plots("A1 A2 A3 A4 A5") { game.plant(:spruce, plot) }
-  expect game.plant(:spruce, at("A6")) fails :no_seedlings
+  for plot in plots("A1 A2 A3") { game.plant(:spruce, plot) }
+  expect game.plant(:spruce, at("A4")) fails :no_seedlings
 }
 
 test "a box needs a sturdy tree, at least 30 m from every other den" {
@@ -54,8 +54,8 @@ test "the year's end pays for a living, grows the trees and restocks the nursery
   game.fell_marked()
   game.plant(:aspen, at("A1"))
   survey = game.end_year()
-  expect survey.accounts == Accounts { opening_cash: 400, timber: 540, supplies: 30, living: 900 }
-  expect game.cash() == 10 and game.year == 2 and game.seedlings_left == 5
+  expect survey.accounts == Accounts { opening_cash: 400, timber: 540, supplies: 30, living: 700 }
+  expect game.cash() == 210 and game.year == 2 and game.seedlings_left == 3
   expect game.wood.trees[at("A1")].height == 5
 }
 

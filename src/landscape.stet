@@ -1,12 +1,17 @@
 // Makes the woodlot that a game starts with.
 import random { Rng }
-import ./habitat { has_access }
+import ./cutting { price }
+import ./habitat { sources }
 import ./plot { Plot, all_plots, row_count }
 import ./routes { can_reach_and_return }
 import ./tree { Den, Family, Tree }
 import ./wood { Wood }
 
-pub const founding_families = 4
+const founding_families = 4
+const min_willows = 6
+
+// In dollars. With less, there's too little to live on while seedlings grow.
+const min_timber = 9000
 
 // Draws woods at random until one is fit to start with.
 pub fn generate(edit rng: Rng) -> Wood {
@@ -38,9 +43,9 @@ fn wild_tree(wood: Wood, plot: Plot, edit rng: Rng) -> Tree? {
     return Tree { species: :willow, height: rng.between(10, 14) }
   }
 
-  if not rng.chance(0.42) { return none }
+  if not rng.chance(0.3) { return none }
   if rng.chance(0.65) {
-    Tree { species: :spruce, height: rng.between(10, 32) }
+    Tree { species: :spruce, height: rng.between(18, 32) }
   } else {
     Tree { species: :aspen, height: rng.between(10, 24) }
   }
@@ -57,13 +62,15 @@ fn settle_founders(edit wood: Wood, edit rng: Rng) {
   }
 }
 
-// Every family can feed and can visit all the others, and some have to cross the brook to do it.
+// There's timber to live on. Every family can feed and can visit all the others, and some have to
+// cross the brook to do it.
 fn is_fair_start(wood: Wood) -> Bool {
   homes = wood.homes()
   homes.size == founding_families
+    and wood.trees.values().sum(tree => price(tree.height, 100)) >= min_timber
     and homes.count(home => is_west_of_brook(wood, home)) == founding_families / 2
     and homes.all(home => can_reach_and_return(wood, homes[0], home))
-    and has_access(wood, homes[0], :food)
+    and sources(wood, homes[0], :food).size >= min_willows
 }
 
 fn is_west_of_brook(wood: Wood, plot: Plot) -> Bool {

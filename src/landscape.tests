@@ -1,4 +1,5 @@
 import random
+import ./habitat { has_access }
 
 test "a new wood has four families, each with food, mates and a territory" (seed: u32) {
   var rng = random.new(seed)

@@ -49,7 +49,7 @@ test "planting says what was refused, and what's left" {
   var session = session_in("~")
   expect session.respond("plant willow b1 c1 b2") == """
     Not C1: willows only take on the bank, next to the brook.
-    Planted 2 willows. You have $340, and 3 seedlings left this year.
+    Planted 2 willows. You have $340, and 1 seedling left this year.
     """
 }
 
@@ -68,12 +68,12 @@ test "a year can't end while trees are marked" {
   _ = session.respond("y")
   reply = session.respond("next")
   expect reply.starts_with("=== Survey of year 1 ===") and reply.contains("\nYear 2 of 20.")
-  expect reply.contains("\nYou have $40,")
+  expect reply.contains("\nYou have $240,")
 }
 
 test "ending a year without a living takes a yes, and loses the game" {
   var session = session_in("Y20@ *10")
-  expect session.respond("next").starts_with("You're $500 short of a living.")
+  expect session.respond("next").starts_with("You're $300 short of a living.")
   expect session.respond("no") == "The year goes on." and session.game.year == 1
   _ = session.respond("next")
   expect session.respond("yes").contains("the woodlot is sold. You lose.")

@@ -1,0 +1,32 @@
+import ./drawings { drawn }
+import ./foresters { Forester }
+
+fn played(forester: Forester, seed: u32) -> Game {
+  var game = Game.new(seed)
+  while ending(game) is none {
+    forester.work(edit game)
+    _ = game.end_year()
+  }
+
+  game
+}
+
+fn wins(forester: Forester) -> Int {
+  List.filled_by(8, seed => played(forester, u32(seed))).count(game => ending(game) == :thriving)
+}
+
+test "a careful forester usually wins" {
+  set_time_limit(120s)
+  expect wins(:careful) >= 5
+}
+
+test "neither selling the tallest trees nor buying nothing wins" {
+  set_time_limit(120s)
+  expect wins(each(:careless, :miserly)) == 0
+}
+
+test "a thriving family has both food and a mate" {
+  expect thriving_families(drawn("*10 Y20@ . Y20@")) == 2
+  expect thriving_families(drawn("*10 Y20@ . Y19@")) == 0
+  expect thriving_families(drawn("*9 Y20@ . Y20@")) == 0
+}
