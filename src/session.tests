@@ -16,6 +16,18 @@ test "the question names each den that the cut would isolate, and what it would 
     """
 }
 
+test "the question mentions families that would lose some of their food" {
+  var session = session_in("*10 Y20@ ^10 *10")
+  _ = session.respond("mark c1")
+  expect session.respond("cut") == """
+    Felling 1 tree pays $20: C1
+    No den would be isolated.
+    Some families would have less within reach.
+      Pip's hollow at B1: keeps 1 of 2 willows, 0 of 0 mates
+    Cut? (yes/no)
+    """
+}
+
 test "a harmless cut is confirmed too" {
   var session = session_in("*10 Y20@ ^30")
   _ = session.respond("mark c1")
