@@ -105,3 +105,36 @@ test "the opening and the rules fit a terminal" {
   text = session.opening() + "\n" + session.respond("rules")
   expect text.lines().all(line => line.size < 80)
 }
+
+table Verb | text: Str {
+  mark     | "mark"
+  unmark   | "unmark"
+  look     | "look"
+  reach    | "reach"
+  route    | "route E5"
+  box      | "box"
+  plant    | "plant willow"
+}
+
+type Input = at_plots(Verb, List<Plot>) | cut | yes | next | junk(Text)
+
+test "whatever is typed, the reply fits a terminal, and only a yes or a year fells a tree" (
+  seed: u8,
+  inputs: List<Input>,
+) {
+  var session = Session.new(seed)
+  for input in inputs {
+    if session.state == :over { break }
+    before = copy session
+    reply = session.respond(match input {
+      :at_plots(verb, plots) => "{verb.text} {plots.map(plot => "{plot}").join(" ")}"
+      :cut | :yes | :next => input.name
+      :junk(text) => text
+    })
+
+    expect not reply.is_empty() and reply.lines().all(line => line.char_count() < 80)
+    if session.game.year == before.game.year and before.state != :confirming_cut {
+      expect before.game.wood.trees.all((plot, _) => session.game.wood.trees.has(plot))
+    }
+  }
+}
