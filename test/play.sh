@@ -1,0 +1,39 @@
+#!/bin/sh
+# Plays the built game, $PROGRAM. It runs in an empty folder.
+set -e
+
+expect_text() {
+  grep -qF -- "$2" "$1" || { echo "expected '$2' in $1, but got: $(tail -n 40 "$1")"; exit 1; }
+}
+
+# The README's example, over pipes. The question has to arrive before its answer is sent.
+mkfifo to_game from_game
+"$PROGRAM" --seed 7 < to_game > from_game &
+exec 3> to_game 4< from_game
+printf 'mark g8 g9\ncut\n' >&3
+timeout 20 sed '/^Cut? (yes\/no)$/q' <&4 > question
+expect_text question 'Cut? (yes/no)'
+printf 'yes\nnext\nquit\n' >&3
+cat <&4 > rest
+wait $!
+expect_text rest 'Timber!'
+expect_text rest '=== Survey of year 1 ==='
+
+# A forester who does nothing goes broke, and the same seed gives the same game.
+printf 'next\nyes\n' > idle
+"$PROGRAM" --seed 7 < idle > first
+"$PROGRAM" --seed 7 < idle > second
+cmp first second
+expect_text first 'the woodlot is sold'
+
+# Broken UTF-8, a line of 10 MB and 20,000 commands don't stop the game.
+{
+  printf 'look \377\376\n'
+  head -c 10000000 /dev/zero | tr '\0' x
+  echo
+  yes 'route c4 l6' | head -n 20000
+  echo quit
+} | "$PROGRAM" --seed 7 > flood
+expect_text flood "isn't a plot"
+expect_text flood "isn't a command"
+expect_text flood 'You leave the wood'
