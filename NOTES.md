@@ -17,3 +17,19 @@
 5. The survey names every stranded family, and blames cutting or windfall truthfully. No family
    vanishes without a warning in the survey before.
 6. The books balance: I'm paid what I was quoted, and never charged for something that was refused.
+
+## Other rules that a player would notice
+The game's `rules` command gives the prices, the growth rates and the needs of a litter.
+- A year ends in this order: growth, windfall, new hollows, escapes, litters, and kits settling.
+- The warning before a cut is about the wood as it stands, without the coming growth or wind.
+- Windfall is blamed if the family would have had its round trip without this year's wind.
+  Otherwise cutting is.
+- Only the height of the launch matters. A squirrel can land on a sapling, but can't leave it.
+- A family's tree can't be felled, and the wind spares it. An empty den goes with its tree.
+- An escaping family or a kit takes the nearest empty den with food that it can reach, even one way.
+- A year spent stranded from food doesn't count toward the four years without a litter.
+- Any line but `yes` or `y` calls off a question. The marks stay, and a command is still obeyed.
+- A year can't end while trees are marked. Ending one without enough to live on takes a yes.
+- In a command with several plots, one that's refused doesn't stop the rest, but a misspelt one does.
+- The same seed and the same moves give the same game. Nothing is saved, and the game stops at
+  `quit` or the end of the input.
