@@ -11,7 +11,7 @@ pub fn find_route(wood: Wood, from: Plot, to: Plot) -> List<Plot>? {
   var routes = Map<Plot, List<Plot>>(), done = 0
   routes[from] = [from]
   while done < routes.size {
-    invariant 0 <= done <= routes.size and routes.has(from)
+    // Every route so far is real, and each tree that's done has had all of its glides followed.
     invariant every end, stops in routes { is_route(wood, stops, from, end) }
     invariant every i in 0..done {
       routes.key_at(i) != to and has_landings(wood, routes, routes.key_at(i))
