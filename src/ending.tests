@@ -11,6 +11,26 @@ fn played(forester: Forester, seed: u32) -> Game {
   game
 }
 
+test "retirement comes after year 20, and a win takes seven thriving families" {
+  var game = Game.new(1)
+  while game.year <= 20 {
+    expect ending(game) is none
+    Forester.careful.work(edit game)
+    _ = game.end_year()
+  }
+
+  expect thriving_families(game.wood) >= 7 and ending(game) == :thriving
+  expect farewell(game, :thriving).contains("You win!\n  Years:              20 of 20\n")
+
+  // Felling the willows leaves the families in place, but with nothing to eat.
+  for plot, tree in copy game.wood.trees {
+    if tree.species == :willow { game.mark(plot) }
+  }
+
+  game.fell_marked()
+  expect ending(game) == :struggling
+}
+
 fn wins(forester: Forester) -> Int {
   List.filled_by(8, seed => played(forester, u32(seed))).count(game => ending(game) == :thriving)
 }
