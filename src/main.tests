@@ -1,6 +1,8 @@
 // These tests run the real main on a simulated machine.
 import server/scenarios { run_command }
 
+const readme: Str = embed "../README.md"
+
 fn with_game(scene: fn()) { scenarios.run(main, autostart: false, scene) }
 
 test "the game ends at quit, or when the input does" with scenarios {
@@ -15,4 +17,15 @@ test "the game ends at quit, or when the input does" with scenarios {
 
 test "a seed that isn't a number is refused" with scenarios {
   with_game(() => { expect run_command("--seed oak").exit_code == 2 })
+}
+
+test "README.md's example prints what README.md says it does" with scenarios {
+  (_, some(rest)) = readme.cut_text(
+    "On woodlot 7, typing `mark k2 k3 l2 m4` and then `cut` prints:\n\n"
+  ) else panic("README.md's example has changed")
+  promised = rest.cut_text("\n\n").0.lines().map(line => line.trim_prefix("    ")).join("\n")
+  with_game(() => {
+    played = run_command("--seed 7", input: "mark k2 k3 l2 m4\ncut\n")
+    expect played.stdout.ends_with("\n\n{promised}\n\n")
+  })
 }

@@ -10,13 +10,15 @@ expect_text() {
 mkfifo to_game from_game
 "$PROGRAM" --seed 7 < to_game > from_game &
 exec 3> to_game 4< from_game
-printf 'mark g8 g9\ncut\n' >&3
+printf 'mark k2 k3 l2 m4\ncut\n' >&3
 timeout 20 sed '/^Cut? (yes\/no)$/q' <&4 > question
+expect_text question 'Felling 4 trees pays $1,663: K2 K3 L2 M4'
+expect_text question 'WARNING: this would isolate 2 dens.'
 expect_text question 'Cut? (yes/no)'
 printf 'yes\nnext\nquit\n' >&3
 cat <&4 > rest
 wait $!
-expect_text rest 'Timber!'
+expect_text rest 'Timber! The mill pays $1,663, and you have $2,063.'
 expect_text rest '=== Survey of year 1 ==='
 
 # A forester who does nothing goes broke, and the same seed gives the same game.
