@@ -22,8 +22,10 @@
 The game's `rules` command gives the prices, the growth rates and the needs of a litter.
 - A year ends in this order: growth, windfall, new hollows, escapes, litters, and kits settling.
 - The warning before a cut is about the wood as it stands, without the coming growth or wind.
-- Windfall is blamed if the family would have had its round trip without this year's wind.
-  Otherwise cutting is.
+- Windfall is blamed if the family would have had its round trip without this year's wind, in the
+  den that it would then have had. Otherwise cutting is, if it took a round trip that the family had.
+- A family that escapes and leaves its last mate behind is stranded from mates too, unless it was
+  already stranded from food a year ago and nothing this year is to blame.
 - Only the height of the launch matters. A squirrel can land on a sapling, but can't leave it.
 - A family's tree can't be felled, and the wind spares it. An empty den goes with its tree.
 - An escaping family or a kit takes the nearest empty den with food that it can reach, even one way.

@@ -20,7 +20,7 @@ pub data News { family: Family, den: Plot, event: Event }
 
 pub type Event =
   | stranded(Cause)
-  | escaped(Cause?, to: Plot)  // There's no cause if it was stranded last year.
+  | escaped(Cause?, to: Plot)  // There's no cause if only last year is to blame.
   | starved
   | litter(kits: Size)
   | no_litter(Hardship, years_left: Size)
@@ -39,7 +39,7 @@ pub fn seek_food(edit wood: Wood, history: History) -> List<News> {
       continue
     }
 
-    cause = blame(history, den, :food)
+    cause = blame_for_food(history, den)
     event: Event = if new_home(wood, den) is some(refuge) {
       wood.set_family(den, none)
       wood.set_family(refuge, fed)
@@ -61,12 +61,18 @@ pub fn seek_food(edit wood: Wood, history: History) -> List<News> {
 // Each family that isn't stranded tries for a litter. Older families choose their willows first.
 pub fn breed(edit wood: Wood, history: History, edit rng: Rng) -> List<News> {
   spring = wood  // A family that dies out this year is still a mate to the others.
+  calm_spring = spring_without_wind(history)
   var news = List<News>(), eaten = Set<Plot>()
   for (den, family) in by_seniority(spring) {
     if family.is_stranded { continue }
     willows = sources(spring, den, :food).filter(willow => not eaten.has(willow))
     event: Event = if not has_access(spring, den, :mate) {
-      go_without_litter(edit wood, den, family, :no_mate(blame(history, den, :mate)))
+      go_without_litter(
+        edit wood,
+        den,
+        family,
+        :no_mate(blame_for_mate(history, calm_spring, family)),
+      )
     } else if willows.size < willows_per_litter {
       go_without_litter(edit wood, den, family, :too_few_willows)
     } else {
@@ -107,11 +113,35 @@ pub fn disperse(edit wood: Wood, births: [News], edit families_so_far: Size) -> 
   news
 }
 
-// Returns what took the den's last round trip to food or to a mate, if that happened this year.
-fn blame(history: History, den: Plot, need: Need) -> Cause? {
-  if loses(history.before_wind, history.after_wind, den, need) { return :windfall }
-  if loses(history.before_cutting, history.before_wind, den, need) { return :cutting }
+// Returns what took the den's last round trip to food, if that happened this year.
+fn blame_for_food(history: History, den: Plot) -> Cause? {
+  if loses(history.before_wind, history.after_wind, den, :food) { return :windfall }
+  if loses(history.before_cutting, history.before_wind, den, :food) { return :cutting }
   none
+}
+
+// Returns what left the family without a mate, if that happened this year. It may have moved house,
+// so each wood is asked about the den that the family has in that wood.
+fn blame_for_mate(history: History, calm_spring: Wood, family: Family) -> Cause? {
+  if calm_spring.home_of(family) is some(home) and has_access(calm_spring, home, :mate) {
+    return :windfall
+  }
+
+  den = history.before_cutting.home_of(family) else panic("kits only settle after the litters")
+  if not has_access(history.before_cutting, den, :mate) { return none }
+
+  // A cut can also part two families by taking their food, so that they move away from each other.
+  was_cut_off = Need.all.any(need => loses(history.before_cutting, history.before_wind, den, need))
+  if was_cut_off { :cutting } else { none }
+}
+
+// Returns the wood as it would be after the escapes, if no tree had blown down.
+fn spring_without_wind(history: History) -> Wood {
+  var wood = history.before_wind
+  for plot, tree in history.after_wind.trees { wood.trees[plot] = tree }  // For the new hollows.
+  calm_year = History { ..history, after_wind: wood }
+  _ = seek_food(edit wood, calm_year)
+  wood
 }
 
 // Returns the nearest empty den that has food. Moving house needs no way back.

@@ -27,6 +27,10 @@ pub fn Wood.set_family(edit self, plot: Plot, family: Family?) {
 // Returns the dens that have a family.
 pub fn Wood.homes(self) -> List<Plot> { @dens().filter(den => @family_at(den) is not none) }
 
+pub fn Wood.home_of(self, family: Family) -> Plot? {
+  @trees.keys().first_where(plot => @family_at(plot)?.number == family.number)
+}
+
 // Returns a den whose territory includes this plot.
 pub fn Wood.den_near(self, plot: Plot) -> Plot? {
   @dens().first_where(den => den.distance(plot) < den_spacing)
