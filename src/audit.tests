@@ -5,98 +5,141 @@ import ./ending { ending }
 import ./families { Cause, News }
 import ./foresters { Forester }
 import ./game { Game }
+import ./model { Model }
 import ./plot { Plot, all_plots }
 import ./survey { Survey }
+import ./tree { Den, Family, Tree }
 import ./weather
 import ./wood { Wood }
 
-// The model calls none of the game's code for distances, glides or routes.
-type Model { fed: Set<Plot> = Set(), mated: Set<Plot> = Set() }
-
-fn model_of(wood: Wood) -> Model {
-  plots = wood.trees.keys()
-  trees = wood.trees.values()
-  var reaches =
-    List.filled_by(plots.size, i => plots.map(to => metres(plots[i], to) <= F64(trees[i].height)))
-  for via in 0..plots.size {
-    for from in 0..plots.size {
-      if not reaches[from][via] { continue }
-      for to in 0..plots.size {
-        if reaches[via][to] { reaches[from][to] = true }
-      }
-    }
-  }
-
-  var model = Model {}
-  for home, plot in plots {
-    for goal, tree in trees {
-      if not (reaches[home][goal] and reaches[goal][home]) { continue }
-      if tree.species == :willow and tree.height >= 10 { model.fed.add(plot) }
-      if goal != home and tree.den is some(den) and den.family is not none { model.mated.add(plot) }
-    }
-  }
-
-  model
-}
-
-fn metres(a: Plot, b: Plot) -> F64 {
-  10.0 * (F64(a.column - b.column).powi(2) + F64(a.row - b.row).powi(2)).sqrt()
-}
-
 // Marks a few trees at random and fells them, checking the question that comes between.
-fn audit_cut(edit game: Game, edit rng: Rng) {
-  for plot in rng.sample(game.wood.trees.keys(), rng.between(1, 5)) {
+fn audit_cut(edit game: Game, max_trees: Size, edit rng: Rng) {
+  for plot in rng.sample(game.wood.trees.keys(), rng.between(1, max_trees)) {
     game.mark(plot) catch _ {}
   }
 
   question = cut_notice.question(game)
   dens = game.wood.dens()
-  before = model_of(game.wood)
+  before = Model(game.wood)
   cash = game.cash()
   game.fell_marked()
-  after = model_of(game.wood)
+  after = Model(game.wood)
 
   expect question.contains(" pays ${(game.cash() - cash).with_commas()}:")
   for den in dens {
     is_isolated = not game.wood.trees.has(den)
       or (before.fed.has(den) and not after.fed.has(den))
-      or (before.mated.has(den) and not after.mated.has(den))
+      or (before.has_mate(den) and not after.has_mate(den))
     is_named = question.contains("at {den}: no round trip") or question.contains("at {den}: felled")
     expect is_named == is_isolated
   }
 }
 
-fn audit_year_end(edit game: Game, warned: Set<Int>, was_cut: Bool) -> Survey {
-  var without_wind = copy game.wood
-  weather.grow(edit without_wind)
+// The model's account of a year. The calm woods are as they'd be if no tree had blown down, and
+// spring comes after the escapes.
+type Year { start: Model, calm: Model, windy: Model, calm_spring: Model, spring: Model }
+
+fn Year.new(new_year: Wood, grown: Wood, survey: Survey) -> Year {
+  var wood = copy grown
+  for plot in survey.new_hollows { wood.trees[plot].den = Den { kind: :hollow } }
+  calm = Model(wood)
+  wood.trees.retain((plot, _) => not survey.blown_down.has(plot))
+  windy = Model(wood)
+  start = Model(new_year)
+  Year {
+    calm_spring: calm.after_escapes(start),
+    spring: windy.after_escapes(start),
+    start,
+    calm,
+    windy,
+  }
+}
+
+// Returns all that the survey should say of strandings, for the family that began the year here.
+fn Year.strandings(self, den: Plot) -> List<(Plot, Text)> {
+  family = @start.homes[den]
+  home = @spring.home_of(family) else return [(den, "stranded for a second year, and STARVED.")]
+  var said = List<(Plot, Text)>()
+  if not @windy.fed.has(den) {
+    why = if @calm.fed.has(den) {
+      "by windfall"
+    } else if @start.fed.has(den) {
+      "by cutting"
+    } else {
+      "since last year"
+    }
+
+    if home == den {
+      return [(den, "STRANDED {why}, with no round trip to food.")]
+    }
+
+    said.push((den, "stranded {why}, but escaped to {home}."))
+  }
+
+  if @spring.has_mate(home) { return said }
+  if @calm_spring.home_of(family) is some(calm_home) and @calm_spring.has_mate(calm_home) {
+    said.push((home, "STRANDED from all mates by windfall"))
+  } else if @start.has_mate(den) and (@start.fed.has(den) or not @calm.has_mate(den)) {
+    said.push((home, "STRANDED from all mates by cutting"))
+  }
+
+  said
+}
+
+// Checks that the report has each stranding, with its family, den and cause, and has no others.
+fn audit_strandings(report: Str, year: Year) {
+  entries = report.replace("\n     ", " ").lines().map(line => line.words().list().join(" "))
+  var count = 0
+  for den, family in year.start.homes {
+    for (place, words) in year.strandings(den) {
+      expect entries.any(entry => {
+        entry.starts_with("{place} {family.name()} ") and entry.contains(words)
+      })
+
+      count += 1
+    }
+  }
+
+  expect report.lower_ascii().count("stranded") == count
+}
+
+fn audit_year_end(edit game: Game, new_year: Wood, last_news: [News]) -> List<News> {
+  was_cut = new_year.trees.any((plot, tree) => game.wood.trees.get(plot)?.height != tree.height)
+  var grown = copy game.wood
+  weather.grow(edit grown)
   cash = game.cash()
   survey = game.end_year()
   report = survey.report()
   expect game.cash() == cash + survey.accounts.salvage - 700
-  expect game.wood.trees.size == without_wind.trees.size - survey.blown_down.size
+  expect game.wood.trees.size == grown.trees.size - survey.blown_down.size
 
-  now = model_of(game.wood)
-  calm = model_of(without_wind)
-  for den in game.wood.homes() {
-    cause: Cause = if calm.fed.has(den) { :windfall } else { :cutting }
+  year = Year(new_year, grown, survey)
+  audit_strandings(report, year)
+  expect was_cut or not report.contains("cutting")
+  expect not survey.blown_down.is_empty() or not report.contains("by windfall")
+
+  now = Model(game.wood)
+  for den, family in now.homes {
     line = report.lines().first_where(text => text.starts_with("  {den} ")) else ""
-    expect line.contains("STRANDED by {cause.name}") == not now.fed.has(den)
-    if not now.fed.has(den) and cause == :cutting { expect was_cut }
+    expect line.contains("STRANDED by") == not now.fed.has(den)
+    if year.start.home_of(family) is not none { expect year.spring.home_of(family) == den }
   }
 
   for item in survey.news {
-    if item.event is :litter(_) { expect now.fed.has(item.den) }
-    if item.event is :no_litter(:no_mate(some(:cutting)), _) {
-      expect was_cut and not calm.mated.has(item.den)
+    if item.event is :litter(_) {
+      expect now.fed.has(item.den) and year.spring.has_mate(item.den)
     }
 
-    if item.event is :no_litter(:no_mate(some(:windfall)), _) { expect calm.mated.has(item.den) }
+    if item.event is :no_litter(hardship, _) | :died_out(hardship) {
+      expect (hardship is :no_mate(_)) == not year.spring.has_mate(item.den)
+    }
   }
 
+  warned = last_news.filter(is_warning).map(item => Int(item.family.number))
   survivors = family_numbers(game.wood)
   expect Set.of(survivors).size == survivors.size
-  expect family_numbers(without_wind).all(number => survivors.has(number) or warned.has(number))
-  survey
+  expect family_numbers(new_year).all(number => survivors.has(number) or warned.has(number))
+  survey.news
 }
 
 fn family_numbers(wood: Wood) -> List<Int> {
@@ -106,16 +149,13 @@ fn family_numbers(wood: Wood) -> List<Int> {
 fn is_warning(item: News) -> Bool { item.event is :stranded(_) | :no_litter(_, 1) }
 
 fn audit_game(seed: u32) -> List<News> {
-  var game = Game.new(seed), rng = random.new(seed), warned = Set<Int>(), all_news = List<News>()
+  var game = Game.new(seed), rng = random.new(seed), news = List<News>(), all_news = List<News>()
   while ending(game) is none {
-    standing = game.wood.trees.keys()
-    if rng.chance(0.4) { audit_cut(edit game, edit rng) }
+    new_year = copy game.wood
+    if rng.chance(0.4) { audit_cut(edit game, 5, edit rng) }
     Forester.all[Int(seed) % Forester.all.size].work(edit game)
-    was_cut =
-      standing.any(plot => not game.wood.trees.has(plot) or game.wood.trees[plot].height == 2)
-    survey = audit_year_end(edit game, warned, was_cut)
-    warned = Set.of(survey.news.filter(is_warning).map(item => Int(item.family.number)))
-    all_news.extend(survey.news)
+    news = audit_year_end(edit game, new_year, news)
+    all_news.extend(news)
   }
 
   all_news
@@ -134,3 +174,68 @@ test "every warning and every survey agrees with the model" {
   expect news.any(item => item.event is :no_litter(:no_mate(some(:cutting)), _))
   expect news.any(item => item.event is :no_litter(:no_mate(some(:windfall)), _))
 }
+
+// A narrow strip that's crowded with dens, where one lost tree often sends a family on its way.
+fn fragile_wood(edit rng: Rng) -> Wood {
+  var wood = Wood {}, number = 0
+  for plot in all_plots() {
+    if plot.row > 1 or rng.chance(0.35) { continue }
+    wood.trees[plot] = if rng.chance(0.25) {
+      Tree { species: :willow, height: if rng.chance(0.25) { rng.between(4, 8) } else { 15 } }
+    } else {
+      height = if rng.chance(0.2) { rng.between(28, 32) } else { rng.between(10, 14) }
+      Tree {
+        species: :spruce,
+        height,
+        den: if rng.chance(0.7) { Den { kind: :box } } else { none },
+      }
+    }
+  }
+
+  for den in Model(wood).fed {
+    if rng.chance(if wood.trees[den].height >= 20 { 0.9 } else { 0.15 }) {
+      wood.set_family(den, Family { number })
+      number += 1
+    }
+  }
+
+  wood
+}
+
+// Plays five years, with no thought for money, and returns each year's news.
+fn audit_fragile_wood(seed: u32) -> List<List<News>> {
+  var rng = random.new(seed), years = List<List<News>>()
+  var game = Game.in_wood(fragile_wood(edit rng), random.new(~seed))
+  for _ in 0..5 {
+    new_year = copy game.wood
+    if rng.chance(0.6) { audit_cut(edit game, 3, edit rng) }
+    news = audit_year_end(edit game, new_year, years.last() else [])
+    years.push(news)
+  }
+
+  years
+}
+
+fn has_lonely_escape(news: [News], food: Cause?, mate: Cause?) -> Bool {
+  news.any(move => {
+    move.event is :escaped(cause, to)
+      and cause == food
+      and news.any(
+        item => item.den == to and item.event is :no_litter(:no_mate(why), _) and why == mate
+      )
+  })
+}
+
+test "surveys agree with the model in woods where families often have to escape" {
+  set_time_limit(120s)
+  years = List.filled_by(1000, seed => audit_fragile_wood(u32(seed))).flat_map(items => items)
+
+  // Whole games seldom have an escape that leaves a family alone, so these have to.
+  expect years.any(news => has_lonely_escape(news, food: none, mate: none))
+  for cause in Cause.all {
+    expect years.any(news => has_lonely_escape(news, food: cause, mate: none))
+    expect years.any(news => has_lonely_escape(news, food: cause, mate: cause))
+  }
+}
+
+test "surveys agree with the model in any such wood" (seed: u32) { _ = audit_fragile_wood(seed) }

@@ -1,0 +1,71 @@
+// A slow model of the spec's rules. It calls none of the game's code for distances, glides, routes,
+// escapes or blame.
+import ./plot { Plot }
+import ./tree { Family }
+import ./wood { Wood }
+
+pub type Model {
+  plots: List<Plot>,
+  reaches: List<List<Bool>>,
+  pub readonly fed: Set<Plot> = Set(),
+  pub readonly homes: Map<Plot, Family> = Map(),
+  dens: List<Plot> = [],
+}
+
+pub fn Model.new(wood: Wood) -> Model {
+  plots = wood.trees.keys()
+  trees = wood.trees.values()
+  var reaches =
+    List.filled_by(plots.size, i => plots.map(to => metres(plots[i], to) <= F64(trees[i].height)))
+  for via in 0..plots.size {
+    for from in 0..plots.size {
+      if not reaches[from][via] { continue }
+      for to in 0..plots.size {
+        if reaches[via][to] { reaches[from][to] = true }
+      }
+    }
+  }
+
+  var model = Model { plots, reaches }
+  willows = wood.trees.filter((_, tree) => tree.species == :willow and tree.height >= 10).keys()
+  for plot, tree in wood.trees {
+    den = tree.den else continue
+    model.dens.push(plot)
+    if den.family is some(family) { model.homes[plot] = family }
+    if willows.any(willow => model.has_round_trip(plot, willow)) { model.fed.add(plot) }
+  }
+
+  model
+}
+
+pub fn Model.has_mate(self, den: Plot) -> Bool {
+  @homes.any((other, _) => other != den and @has_round_trip(den, other))
+}
+
+pub fn Model.home_of(self, family: Family) -> Plot? {
+  @homes.keys().first_where(den => @homes[den].number == family.number)
+}
+
+// Hungry families move house, the oldest first. One that can't starves, if it was hungry last year.
+pub fn Model.after_escapes(self, new_year: Model) -> Model {
+  var model = copy self
+  for den in @homes.keys().sorted_by(home => @homes[home].number) {
+    if @fed.has(den) { continue }
+    refuges = @dens.filter(to => not model.homes.has(to) and @fed.has(to) and @has_route(den, to))
+    refuge = refuges.min_by(to => (metres(den, to).ceil(), to))
+    if refuge is some(to) { model.homes[to] = @homes[den] }
+    if refuge is not none or not new_year.fed.has(den) { _ = model.homes.swap_remove(den) }
+  }
+
+  model
+}
+
+fn Model.has_round_trip(self, a: Plot, b: Plot) -> Bool { @has_route(a, b) and @has_route(b, a) }
+
+fn Model.has_route(self, from: Plot, to: Plot) -> Bool {
+  @plots.find(from) is some(start) and @plots.find(to) is some(end) and @reaches[start][end]
+}
+
+fn metres(a: Plot, b: Plot) -> F64 {
+  10.0 * (F64(a.column - b.column).powi(2) + F64(a.row - b.row).powi(2)).sqrt()
+}
