@@ -60,6 +60,11 @@ pub fn Game.cash(self) -> Int { @accounts.cash() }
 pub fn Game.mark(edit self, plot: Plot) {
   claim succeeds == (@wood.trees.has(plot) and @wood.family_at(plot) is none)
   claim if succeeds { @marked.has(plot) } else { identical(self, old self) }
+  claim every other: Plot {
+    other == plot or @marked.has(other) == (old @marked).has(other)
+  }
+
+  claim identical(self, Game { ..old self, marked: @marked })
 
   if not @wood.trees.has(plot) { fail Refusal.no_tree }
   if @wood.family_at(plot) is not none { fail Refusal.protected }
@@ -67,10 +72,21 @@ pub fn Game.mark(edit self, plot: Plot) {
 }
 
 pub fn Game.unmark(edit self, plot: Plot) {
+  claim succeeds == (old @marked).has(plot)
+  claim every other: Plot {
+    @marked.has(other) == (other != plot and (old @marked).has(other))
+  }
+
+  claim identical(self, Game { ..old self, marked: @marked })
+
   if not @marked.swap_remove(plot) { fail Refusal.not_marked }
 }
 
-pub fn Game.unmark_all(edit self) { @marked.clear() }
+pub fn Game.unmark_all(edit self) {
+  claim @marked.is_empty() and identical(self, Game { ..old self, marked: @marked })
+
+  @marked.clear()
+}
 
 // Returns what the mill would pay for the marked trees.
 pub fn Game.quote(self) -> Int { @worth(@marked) }
@@ -91,11 +107,12 @@ pub fn Game.fell_marked(edit self) {
 
 pub fn Game.plant(edit self, species: Species, plot: Plot) {
   claim if fails { identical(self, old self) }
+  claim succeeds == (old self).can_plant(species, plot)
+  claim if succeeds { is_purchase(old self, self, plot, seedling_cost) }
+  claim if succeeds { @seedlings_left == old @seedlings_left - 1 }
   claim if succeeds {
-    @cash() == (old self).cash() - seedling_cost and @cash() >= 0
+    @wood.trees.get(plot) == Tree { species, height: seedling_height }
   }
-
-  claim if succeeds { not (old @wood).trees.has(plot) and @wood.trees.has(plot) }
 
   if @wood.brook.has(plot) { fail Refusal.in_brook }
   if @wood.trees.has(plot) { fail Refusal.has_tree }
@@ -110,8 +127,15 @@ pub fn Game.plant(edit self, species: Species, plot: Plot) {
 
 pub fn Game.hang_box(edit self, plot: Plot) {
   claim if fails { identical(self, old self) }
+  claim succeeds == (old self).can_hang_box(plot)
+  claim if succeeds { is_purchase(old self, self, plot, box_cost) }
+  claim @seedlings_left == old @seedlings_left
+
+  // The tree gains an empty box, and never loses a den or a family to it.
   claim if succeeds {
-    @cash() == (old self).cash() - box_cost and @cash() >= 0 and @wood.has_den(plot)
+    (old @wood).trees.get(plot) is some(host)
+      and host.den is none
+      and @wood.trees.get(plot) == Tree { ..host, den: Den { kind: :box } }
   }
 
   tree = @wood.trees.get(plot) else fail Refusal.no_tree
@@ -163,4 +187,38 @@ pub fn Game.end_year(edit self) -> Survey {
   @market = @rng.between(80, 120)
   @seedlings_left = seedlings_per_year
   survey
+}
+
+spec fn Game.can_plant(self, species: Species, plot: Plot) -> Bool {
+  not @wood.brook.has(plot)
+    and not @wood.trees.has(plot)
+    and (species != :willow or @wood.is_bank(plot))
+    and @seedlings_left > 0
+    and @accounts.balance() >= seedling_cost
+}
+
+spec fn Game.can_hang_box(self, plot: Plot) -> Bool {
+  @wood.trees.get(plot) is some(tree)
+    and tree.species != :willow
+    and tree.height >= 10
+    and @accounts.balance() >= box_cost
+    and every den: Plot { not @wood.has_den(den) or den.distance(plot) >= 30 }
+}
+
+// The player has paid for something on this plot, and isn't in debt. Nothing else has changed, but
+// for the nursery's stock.
+spec fn is_purchase(before: Game, after: Game, plot: Plot, cost: Int) -> Bool {
+  after.accounts.supplies == before.accounts.supplies + cost
+    and after.accounts == Accounts { ..before.accounts, supplies: after.accounts.supplies }
+    and after.accounts.balance() >= 0
+    and identical(after.wood.brook, before.wood.brook)
+    and every other: Plot {
+      other == plot or after.wood.trees.get(other) == before.wood.trees.get(other)
+    }
+    and identical(after, Game {
+      ..before,
+      wood: after.wood,
+      accounts: after.accounts,
+      seedlings_left: after.seedlings_left,
+    })
 }

@@ -17,6 +17,11 @@ pub data Accounts {
 
 pub fn Accounts.cash(self) -> Int { @opening_cash + @timber + @salvage - @supplies - @living }
 
+// What has come in less what has gone out, in exact arithmetic.
+pub spec fn Accounts.balance(self) -> Int {
+  (@opening_cash + @timber + @salvage) - (@supplies + @living)
+}
+
 pub data Survey {
   year: Int,
   accounts: Accounts,
