@@ -22,10 +22,12 @@ fn audit_cut(edit game: Game, max_trees: Size, edit rng: Rng) {
   dens = game.wood.dens()
   before = Model(game.wood)
   cash = game.cash()
+  worth =
+    game.marked.keys().sum(plot => Int(game.wood.trees[plot].height).pow(3) * game.market / 5000)
   game.fell_marked()
   after = Model(game.wood)
 
-  expect question.contains(" pays ${(game.cash() - cash).with_commas()}:")
+  expect question.contains(" pays ${worth.with_commas()}:") and game.cash() == cash + worth
   for den in dens {
     is_isolated = not game.wood.trees.has(den)
       or (before.fed.has(den) and not after.fed.has(den))

@@ -55,7 +55,13 @@ pub fn Game.in_wood(take wood: Wood, take rng: Rng) -> Game {
   Game { families_so_far: wood.homes().size, wood_at_new_year: wood, wood, rng }
 }
 
-pub fn Game.cash(self) -> Int { @accounts.cash() }
+pub fn Game.cash(self) -> Int {
+  claim result == @balance()
+
+  @accounts.cash()
+}
+
+pub spec fn Game.balance(self) -> Int { @accounts.balance() }
 
 pub fn Game.mark(edit self, plot: Plot) {
   claim succeeds == (@wood.trees.has(plot) and @wood.family_at(plot) is none)
@@ -89,14 +95,41 @@ pub fn Game.unmark_all(edit self) {
 }
 
 // Returns what the mill would pay for the marked trees.
-pub fn Game.quote(self) -> Int { @worth(@marked) }
+pub fn Game.quote(self) -> Int {
+  claim result == @marked_value()
+
+  @worth(@marked)
+}
+
+// Each standing tree that's marked counts once, at this year's price for its height.
+pub spec fn Game.marked_value(self) -> Int {
+  @marked.keys()
+    .sum(plot => if @wood.trees.get(plot) is some(tree) { price(tree.height, @market) } else { 0 })
+}
+
+pub proof fn taller_trees_get_no_lower_quote(shorter: Game, taller: Game) {
+  require identical(shorter.marked, taller.marked), shorter.market == taller.market
+  require every plot in shorter.marked {
+    shorter.wood.trees[plot].height <= taller.wood.trees[plot].height
+  }
+
+  claim shorter.marked_value() <= taller.marked_value()
+
+  prove every plot in shorter.marked {
+    price(shorter.wood.trees[plot].height, shorter.market)
+      <= price(taller.wood.trees[plot].height, taller.market)
+  }
+}
 
 fn Game.worth(self, plots: Set<Plot>) -> Int {
   plots.keys().sum(plot => price(@wood.trees[plot].height, @market))
 }
 
 pub fn Game.fell_marked(edit self) {
-  claim @cash() == (old self).cash() + (old self).quote()
+  claim @accounts.timber == old @accounts.timber + (old self).marked_value()
+  claim @accounts == Accounts { ..old @accounts, timber: @accounts.timber }
+  claim @marked.is_empty()
+  claim identical(self, Game { ..old self, wood: @wood, marked: @marked, accounts: @accounts })
   claim identical(@wood, (old @wood).without(old @marked))
   claim every plot: Plot { @wood.family_at(plot) == (old @wood).family_at(plot) }
 
@@ -150,9 +183,19 @@ pub fn Game.hang_box(edit self, plot: Plot) {
 // The marks have to be dealt with first, or a family could move into a marked tree.
 pub fn Game.end_year(edit self) -> Survey {
   require @marked.is_empty()
-  claim result.accounts.timber == old @accounts.timber
+  claim result.year == old @year and @year == result.year + 1
+
+  // The survey has the year's books, and the next year's open with what's left.
   claim result.accounts.living == old @accounts.living + living_cost
-  claim @cash() == result.accounts.cash()
+  claim result.accounts.salvage >= old @accounts.salvage
+  claim result.accounts == Accounts {
+    ..old @accounts,
+    living: result.accounts.living,
+    salvage: result.accounts.salvage,
+  }
+
+  claim @accounts.opening_cash == result.accounts.balance()
+  claim @accounts == Accounts { opening_cash: @accounts.opening_cash }
 
   weather.grow(edit @wood)
   sky = weather.draw_weather(edit @rng)
@@ -194,14 +237,14 @@ spec fn Game.can_plant(self, species: Species, plot: Plot) -> Bool {
     and not @wood.trees.has(plot)
     and (species != :willow or @wood.is_bank(plot))
     and @seedlings_left > 0
-    and @accounts.balance() >= seedling_cost
+    and @balance() >= seedling_cost
 }
 
 spec fn Game.can_hang_box(self, plot: Plot) -> Bool {
   @wood.trees.get(plot) is some(tree)
     and tree.species != :willow
     and tree.height >= 10
-    and @accounts.balance() >= box_cost
+    and @balance() >= box_cost
     and every den: Plot { not @wood.has_den(den) or den.distance(plot) >= 30 }
 }
 
@@ -210,7 +253,7 @@ spec fn Game.can_hang_box(self, plot: Plot) -> Bool {
 spec fn is_purchase(before: Game, after: Game, plot: Plot, cost: Int) -> Bool {
   after.accounts.supplies == before.accounts.supplies + cost
     and after.accounts == Accounts { ..before.accounts, supplies: after.accounts.supplies }
-    and after.accounts.balance() >= 0
+    and after.balance() >= 0
     and identical(after.wood.brook, before.wood.brook)
     and every other: Plot {
       other == plot or after.wood.trees.get(other) == before.wood.trees.get(other)
