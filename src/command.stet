@@ -41,6 +41,8 @@ pub const help = """
 
 // Case doesn't matter, and commas count as spaces.
 pub fn parse(line: Str) -> Command {
+  claim (succeeds and result == :yes) == is_yes(line)
+
   plain = line.lower_ascii().replace(",", " ")
   words = plain.words().list()
   match words {
@@ -64,6 +66,12 @@ pub fn parse(line: Str) -> Command {
     [verb, ..] => fail Misread { advice: advice_for(verb) }
     [] => fail Misread { advice: "Type help for the commands." }
   }
+}
+
+// The line's only word is yes or y.
+pub spec fn is_yes(line: Str) -> Bool {
+  words = line.lower_ascii().replace(",", " ").word_list()
+  words.size == 1 and (words[0] == "yes" or words[0] == "y")
 }
 
 fn parse_species(name: Str) -> Species {

@@ -19,3 +19,10 @@ test "control characters aren't echoed" {
     advice: "\"\u{fffd}[2j\" isn't a command. Type help for the list.",
   }
 }
+
+test "only yes and y read as a yes" {
+  expect parse(each("yes", "y", "YES", " Y ", "yes,")) == :yes
+  expect parse(each("ye", "yep", "yess", "yes no", "no yes", "y n", "ok", "", ",")) fails Misread {
+    ..,
+  }
+}

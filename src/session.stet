@@ -9,6 +9,7 @@ import ./plot { Plot }
 import ./prose { dollars }
 import ./tree { Species }
 import ./views
+import ./wood { keeps_trees }
 
 pub type Session { game: Game, pub readonly state: State = :playing }
 
@@ -23,6 +24,18 @@ pub fn Session.respond(edit self, line: Str) -> Text {
   claim if old @state != :confirming_cut { Game.fell_marked never called }
   claim before Game.fell_marked(_) { command.parse returned :yes }
   claim if @state == :confirming_cut { result.ends_with(cut_notice.question(@game)) }
+
+  // A yes to the question fells just the marked trees, and pays what they're worth.
+  spec is_confirmed = old @state == :confirming_cut and command.is_yes(line)
+  claim if is_confirmed {
+    identical(@game.wood, (old @game).wood.without((old @game).marked))
+      and @game.balance() == (old @game).balance() + (old @game).marked_value()
+  }
+
+  // Until the year ends, no other line takes or changes a tree.
+  claim if not is_confirmed and @game.year == (old @game).year {
+    keeps_trees((old @game).wood, @game.wood)
+  }
 
   asked = replace(edit @state, :playing)
   notice = called_off(asked)

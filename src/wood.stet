@@ -64,3 +64,14 @@ pub spec fn is_glide(wood: Wood, from: Plot, to: Plot) -> Bool {
     and wood.trees.get(from) is some(launch)
     and squared_distance(from, to) <= launch.height * launch.height
 }
+
+// Each tree still stands as it was, though its den may have changed.
+pub spec fn keeps_trees(before: Wood, after: Wood) -> Bool {
+  every plot: Plot {
+    if before.trees.get(plot) is some(was) {
+      after.trees.get(plot) is some(tree)
+        and tree.species == was.species
+        and tree.height == was.height
+    }
+  }
+}
