@@ -1,12 +1,16 @@
 // What the player is told before a cut is confirmed.
-import ./cutting { isolated_dens, loses }
+import ./cutting { is_isolated, isolated_dens, loses }
 import ./game { Game }
-import ./habitat { sources }
+import ./habitat { is_met, sources }
 import ./plot { Plot }
 import ./prose { dollars, paragraph, plot_list }
 import ./views { den_title }
 
 pub fn question(game: Game) -> Text {
+  claim every den: Plot {
+    if is_isolated(game.wood, game.marked, den) { result.contains(warning_for(game, den)) }
+  }
+
   trees = game.marked.size.with_noun("tree")
   offer = "Felling {trees} pays {dollars(game.quote())}: {plot_list(game.marked.keys().sorted())}"
   dens = isolated_dens(game.wood, game.marked)
@@ -14,7 +18,26 @@ pub fn question(game: Game) -> Text {
   "{paragraph("", offer)}\n{lines.join("\n")}\nCut? (yes/no)"
 }
 
+// Where the den is, and what it would lose.
+pub spec fn warning_for(game: Game, den: Plot) -> [u8] { " at {den}: " + loss_of(game, den) }
+
+spec fn loss_of(game: Game, den: Plot) -> [u8] {
+  after = game.wood.without(game.marked)
+  keeps_food = is_met(after, den, :food) or not is_met(game.wood, den, :food)
+  keeps_mate = is_met(after, den, :mate) or not is_met(game.wood, den, :mate)
+  if not after.trees.has(den) { return "felled with its tree" }
+  if keeps_mate { return "no round trip to food" }
+  if keeps_food { "no round trip to a mate" } else { "no round trip to food or to a mate" }
+}
+
 fn warnings(game: Game, dens: [Plot]) -> List<Text> {
+  proved require every den in dens { is_isolated(game.wood, game.marked, den) }
+
+  // Below the heading there's a line for each den, and no other line.
+  claim result.size == 1 + dens.size
+  claim every i, den in dens { result[1 + i].ends_with(warning_for(game, den)) }
+  claim (result[0] == "No den would be isolated.") == dens.is_empty()
+
   if dens.is_empty() { return ["No den would be isolated."] }
 
   var lines: List<Text> = ["WARNING: this would isolate {dens.size.with_noun("den")}."]
@@ -26,6 +49,9 @@ fn warnings(game: Game, dens: [Plot]) -> List<Text> {
 }
 
 fn harm(game: Game, den: Plot) -> Str {
+  proved require is_isolated(game.wood, game.marked, den)
+  claim result == loss_of(game, den)
+
   if game.marked.has(den) { return "felled with its tree" }
   after = game.wood.without(game.marked)
   match (loses(game.wood, after, den, :food), loses(game.wood, after, den, :mate)) {

@@ -10,6 +10,8 @@ import ./wood { Wood }
 
 // Names a den, as in "Pip's hollow at C4" or "the empty box at H2".
 pub fn den_title(wood: Wood, plot: Plot) -> Text {
+  claim result.ends_with(" at {plot}")
+
   den = wood.trees[plot].den else panic("only a den has a title")
   owner = if den.family is some(family) { "{family.name()}'s" } else { "the empty" }
   "{owner} {den.kind.name} at {plot}"
