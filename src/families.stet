@@ -1,11 +1,11 @@
 // The squirrels' year: finding food, breeding and leaving home.
 import random { Rng }
 import ./cutting { loses }
-import ./habitat { Need, has_access, sources }
+import ./habitat { Need, has_access, is_met, same_trees_give_same_food, sources }
 import ./plot { Plot }
-import ./routes { can_reach }
+import ./routes { can_reach, has_route }
 import ./tree { Family }
-import ./wood { Wood }
+import ./wood { Wood, same_families, same_trees }
 
 pub const willows_per_litter = 2
 pub const max_barren_years = 4  // A family dies out after this many years in a row with no litter.
@@ -31,8 +31,24 @@ pub type Hardship = no_mate(Cause?) | too_few_willows
 
 // A family with no usable food moves house if it can. If it can't, its stores last one winter.
 pub fn seek_food(edit wood: Wood, history: History) -> List<News> {
+  proved require same_trees(wood, history.after_wind)
+  proved require stranded_means_unfed(wood, history.before_cutting)
+  claim same_trees(wood, history.after_wind)
+  claim stranded_means_unfed(wood, history.after_wind)
+
   var news = List<News>()
-  for (den, family) in by_seniority(wood) {
+  queue = by_seniority(wood)
+  for turn, (den, family) in queue {
+    invariant same_trees(wood, history.after_wind)
+    invariant are_at_home(wood, queue, turn)
+    invariant every plot: Plot {
+      if wood.family_at(plot) is some(resident) {
+        resident.is_stranded != is_met(history.after_wind, plot, :food)
+          or any i in turn..queue.size { queue[i].0 == plot }
+      }
+    }
+
+    proof same_trees_give_same_food(wood, history.after_wind)
     fed = Family { ..family, is_stranded: false }
     if has_access(wood, den, :food) {
       wood.set_family(den, fed)
@@ -49,6 +65,9 @@ pub fn seek_food(edit wood: Wood, history: History) -> List<News> {
       :starved
     } else {
       wood.set_family(den, Family { ..family, is_stranded: true })
+
+      // The panic can't be reached.
+      prove cause is not none
       :stranded(cause else panic("a family that isn't stranded starts the year with food"))
     }
 
@@ -60,6 +79,11 @@ pub fn seek_food(edit wood: Wood, history: History) -> List<News> {
 
 // Each family that isn't stranded tries for a litter. Older families choose their willows first.
 pub fn breed(edit wood: Wood, history: History, edit rng: Rng) -> List<News> {
+  proved require history.is_consistent()
+  proved require stranded_means_unfed(wood, history.after_wind)
+  claim same_trees(old wood, wood)
+  claim stranded_means_unfed(wood, history.after_wind)
+
   spring = wood  // A family that dies out this year is still a mate to the others.
   calm_spring = spring_without_wind(history)
   var news = List<News>(), eaten = Set<Plot>()
@@ -100,8 +124,16 @@ fn go_without_litter(edit wood: Wood, den: Plot, family: Family, hardship: Hards
 
 // One kit from each litter starts a family, if there's a den for it. The rest leave the woodlot.
 pub fn disperse(edit wood: Wood, births: [News], edit families_so_far: Size) -> List<News> {
+  proved require stranded_means_unfed(wood, wood)
+  claim same_trees(old wood, wood)
+  claim stranded_means_unfed(wood, old wood)
+
   var news = List<News>()
   for birth in births {
+    invariant same_trees(old wood, wood)
+    invariant stranded_means_unfed(wood, old wood)
+
+    proof same_trees_give_same_food(old wood, wood)
     if birth.event is :litter(_) and new_home(wood, birth.den) is some(den) {
       family = Family { number: families_so_far }
       families_so_far += 1
@@ -137,6 +169,8 @@ fn blame_for_mate(history: History, calm_spring: Wood, family: Family) -> Cause?
 
 // Returns the wood as it would be after the escapes, if no tree had blown down.
 fn spring_without_wind(history: History) -> Wood {
+  proved require history.is_consistent()
+
   var wood = history.before_wind
   for plot, tree in history.after_wind.trees { wood.trees[plot] = tree }  // For the new hollows.
   calm_year = History { ..history, after_wind: wood }
@@ -146,6 +180,10 @@ fn spring_without_wind(history: History) -> Wood {
 
 // Returns the nearest empty den that has food. Moving house needs no way back.
 fn new_home(wood: Wood, from: Plot) -> Plot? {
+  claim if result is some(home) {
+    wood.family_at(home) is none and is_met(wood, home, :food) and has_route(wood, from, home)
+  }
+
   wood.dens()
     .filter(den => wood.family_at(den) is none and can_reach(wood, from, den))
     .filter(den => has_access(wood, den, :food))
@@ -153,7 +191,37 @@ fn new_home(wood: Wood, from: Plot) -> Plot? {
 }
 
 fn by_seniority(wood: Wood) -> List<(Plot, Family)> {
+  claim are_at_home(wood, result, 0)
+  claim every den: Plot {
+    wood.family_at(den) is none or any i in 0..result.size { result[i].0 == den }
+  }
+
+  claim every j in 0..result.size {
+    every i in 0..j { result[i].0 != result[j].0 }
+  }
+
   wood.trees
     .filter_map((plot, tree) => (plot, try tree.family()))
     .sorted_by(((_, family)) => family.number)
+}
+
+// A family in this wood is stranded exactly when its den has no round trip to food in `surveyed`.
+pub spec fn stranded_means_unfed(wood: Wood, surveyed: Wood) -> Bool {
+  every den: Plot {
+    if wood.family_at(den) is some(family) {
+      family.is_stranded == not is_met(surveyed, den, :food)
+    }
+  }
+}
+
+// Neither the saw nor the wind took a family, and only the stranded ones began without food.
+pub spec fn History.is_consistent(self) -> Bool {
+  same_families(@before_cutting, @before_wind)
+    and same_families(@before_wind, @after_wind)
+    and stranded_means_unfed(@before_cutting, @before_cutting)
+}
+
+// The families that haven't had their turn are still in their dens.
+spec fn are_at_home(wood: Wood, queue: [(Plot, Family)], turn: Int) -> Bool {
+  every i in 0..queue.size { i < turn or wood.family_at(queue[i].0) == queue[i].1 }
 }

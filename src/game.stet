@@ -1,13 +1,14 @@
 // The state of a game, and what the player can do to it.
 import random { Rng }
 import ./cutting { Market, price }
-import ./families { History }
+import ./families { History, stranded_means_unfed }
+import ./habitat { same_trees_give_same_food }
 import ./landscape
 import ./plot { Plot }
 import ./survey { Accounts, Survey }
 import ./tree { Den, Species, Tree }
 import ./weather
-import ./wood { Wood }
+import ./wood { Wood, same_families }
 
 const starting_cash = 400
 pub const living_cost = 700
@@ -31,6 +32,10 @@ pub type Game {
 }
   // No family's tree is ever marked for felling.
   claim every plot in @marked { @wood.trees.has(plot) and @wood.family_at(plot) is none }
+  // Nothing that the player does moves or changes a family.
+  claim same_families(@wood_at_new_year, @wood)
+  // A family starts the year with food, unless it's stranded.
+  claim stranded_means_unfed(@wood_at_new_year, @wood_at_new_year)
 
 pub table Refusal | reason: Str {
   no_tree         | "there's no tree there"
@@ -52,6 +57,8 @@ pub fn Game.new(seed: u32) -> Game {
 }
 
 pub fn Game.in_wood(take wood: Wood, take rng: Rng) -> Game {
+  proved require stranded_means_unfed(wood, wood)
+
   Game { families_so_far: wood.homes().size, wood_at_new_year: wood, wood, rng }
 }
 
@@ -210,7 +217,9 @@ pub fn Game.end_year(edit self) -> Survey {
   history = History { before_cutting: @wood_at_new_year, before_wind, after_wind: @wood }
   moves = families.seek_food(edit @wood, history)
   births = families.breed(edit @wood, history, edit @rng)
+  proof same_trees_give_same_food(@wood, history.after_wind)
   settlers = families.disperse(edit @wood, births, edit @families_so_far)
+  proof same_trees_give_same_food(@wood, history.after_wind)
 
   survey = Survey {
     year: @year,

@@ -1,7 +1,7 @@
 // What a den needs from the wood around it: food and a mate, each with a way there and a way back.
 import ./plot { Plot }
-import ./routes { can_reach_and_return, has_round_trip }
-import ./wood { Wood }
+import ./routes { can_reach_and_return, has_round_trip, routes_are_kept }
+import ./wood { Wood, keeps_trees, same_trees }
 
 pub type Need = food | mate
 
@@ -41,5 +41,19 @@ pub spec fn is_usable(wood: Wood, den: Plot, need: Need, plot: Plot) -> Bool {
   has_round_trip(wood, den, plot) and wood.trees.get(plot) is some(tree) and match need {
     :food => tree.species == :willow and tree.height >= 10
     :mate => plot != den and tree.den is some(other) and other.family is not none
+  }
+}
+
+// Families and dens can come and go without changing where there's food.
+pub proof fn same_trees_give_same_food(a: Wood, b: Wood) {
+  require same_trees(a, b)
+  claim every den: Plot { is_met(a, den, :food) == is_met(b, den, :food) }
+
+  routes_are_kept(a, b)
+  routes_are_kept(b, a)
+  prove every den: Plot {
+    every plot: Plot {
+      is_usable(a, den, :food, plot) == is_usable(b, den, :food, plot)
+    }
   }
 }

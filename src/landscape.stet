@@ -1,7 +1,8 @@
 // Makes the woodlot that a game starts with.
 import random { Rng }
 import ./cutting { price }
-import ./habitat { sources }
+import ./families { stranded_means_unfed }
+import ./habitat { has_access, is_met, sources }
 import ./plot { Plot, all_plots, row_count }
 import ./routes { can_reach_and_return }
 import ./tree { Den, Family, Tree }
@@ -15,9 +16,13 @@ const min_timber = 9000
 
 // Draws woods at random until one is fit to start with.
 pub fn generate(edit rng: Rng) -> Wood {
+  claim stranded_means_unfed(result, result)
+
   loop {
     var wood = Wood { brook: brook(edit rng) }
     for plot in all_plots() {
+      invariant nobody_is_stranded(wood)
+
       if wild_tree(wood, plot, edit rng) is some(tree) { wood.trees[plot] = tree }
     }
 
@@ -52,6 +57,8 @@ fn wild_tree(wood: Wood, plot: Plot, edit rng: Rng) -> Tree? {
 }
 
 fn settle_founders(edit wood: Wood, edit rng: Rng) {
+  claim if nobody_is_stranded(old wood) { nobody_is_stranded(wood) }
+
   var places = wood.trees.keys().filter(plot => wood.trees[plot].can_have_hollow()), number = 0
   rng.shuffle(edit places)
   for plot in places {
@@ -65,14 +72,25 @@ fn settle_founders(edit wood: Wood, edit rng: Rng) {
 // There's timber to live on. Every family can feed and can visit all the others, and some have to
 // cross the brook to do it.
 fn is_fair_start(wood: Wood) -> Bool {
+  claim if result {
+    every den: Plot { wood.family_at(den) is none or is_met(wood, den, :food) }
+  }
+
   homes = wood.homes()
   homes.size == founding_families
     and wood.trees.values().sum(tree => price(tree.height, 100)) >= min_timber
     and homes.count(home => is_west_of_brook(wood, home)) == founding_families / 2
     and homes.all(home => can_reach_and_return(wood, homes[0], home))
     and sources(wood, homes[0], :food).size >= min_willows
+    and homes.all(home => has_access(wood, home, :food))
 }
 
 fn is_west_of_brook(wood: Wood, plot: Plot) -> Bool {
   wood.brook.any(water => water.row == plot.row and water.column > plot.column)
+}
+
+spec fn nobody_is_stranded(wood: Wood) -> Bool {
+  every den: Plot {
+    if wood.family_at(den) is some(family) { not family.is_stranded }
+  }
 }

@@ -1,6 +1,6 @@
 // Journeys of any number of glides. A way there says nothing about a way back.
 import ./plot { Plot }
-import ./wood { Wood, is_glide }
+import ./wood { Wood, is_glide, keeps_trees }
 
 // Returns the trees on a route with the fewest glides, including both ends.
 pub fn find_route(wood: Wood, from: Plot, to: Plot) -> List<Plot>? {
@@ -71,6 +71,22 @@ pub spec fn has_route(wood: Wood, from: Plot, to: Plot) -> Bool {
 
 pub spec fn has_round_trip(wood: Wood, home: Plot, goal: Plot) -> Bool {
   has_route(wood, home, goal) and has_route(wood, goal, home)
+}
+
+// A route is only lost with a tree.
+pub proof fn routes_are_kept(before: Wood, after: Wood) {
+  require keeps_trees(before, after)
+  claim every from: Plot {
+    every to: Plot {
+      if has_route(before, from, to) { has_route(after, from, to) }
+    }
+  }
+
+  prove every from: Plot {
+    every to: Plot {
+      if is_glide(before, from, to) { is_glide(after, from, to) }
+    }
+  }
 }
 
 spec fn has_landings(wood: Wood, routes: Map<Plot, List<Plot>>, launch: Plot) -> Bool {

@@ -2,7 +2,7 @@
 import random { Rng }
 import ./plot { Plot }
 import ./tree { Den }
-import ./wood { Wood }
+import ./wood { Wood, same_families, same_trees }
 
 const hollow_chance = 0.03
 
@@ -21,11 +21,15 @@ pub fn draw_weather(edit rng: Rng) -> Weather {
 }
 
 pub fn grow(edit wood: Wood) {
+  claim same_families(old wood, wood)
+
   for _, edit tree in wood.trees { tree.grow() }
 }
 
 // Returns the aspens where woodpeckers have left a new den.
 pub fn dig_hollows(edit wood: Wood, edit rng: Rng) -> List<Plot> {
+  claim same_trees(old wood, wood) and same_families(old wood, wood)
+
   var dug = List<Plot>()
   for plot in wood.trees.keys().sorted() {
     if wood.trees[plot].can_have_hollow()
@@ -53,6 +57,8 @@ fn is_exposed(wood: Wood, plot: Plot) -> Bool {
 }
 
 pub fn windfall(wood: Wood, weather: Weather, edit rng: Rng) -> Set<Plot> {
+  claim every plot in result { wood.trees.has(plot) and wood.family_at(plot) is none }
+
   var fallen = Set<Plot>()
   for plot in wood.trees.keys().sorted() {
     if rng.below(100) < weather.force * wind_risk(wood, plot) { fallen.add(plot) }

@@ -20,6 +20,11 @@ pub fn Wood.has_den(self, plot: Plot) -> Bool {
 pub fn Wood.family_at(self, plot: Plot) -> Family? { (try @trees.get(plot)).family() }
 
 pub fn Wood.set_family(edit self, plot: Plot, family: Family?) {
+  claim same_trees(old self, self) and @family_at(plot) == family
+  claim every other: Plot {
+    other == plot or @family_at(other) == (old self).family_at(other)
+  }
+
   edit den = @trees[plot].den else panic("a family needs a den")
   den.family = family
 }
@@ -74,4 +79,10 @@ pub spec fn keeps_trees(before: Wood, after: Wood) -> Bool {
         and tree.height == was.height
     }
   }
+}
+
+pub spec fn same_trees(a: Wood, b: Wood) -> Bool { keeps_trees(a, b) and keeps_trees(b, a) }
+
+pub spec fn same_families(a: Wood, b: Wood) -> Bool {
+  every plot: Plot { a.family_at(plot) == b.family_at(plot) }
 }
