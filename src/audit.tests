@@ -107,8 +107,7 @@ fn audit_strandings(report: Str, year: Year) {
 
 fn audit_year_end(edit game: Game, new_year: Wood, last_news: [News]) -> List<News> {
   was_cut = new_year.trees.any((plot, tree) => game.wood.trees.get(plot)?.height != tree.height)
-  var grown = copy game.wood
-  weather.grow(edit grown)
+  grown = weather.grown(game.wood)
   cash = game.cash()
   survey = game.end_year()
   report = survey.report()

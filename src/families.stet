@@ -36,6 +36,12 @@ pub fn seek_food(edit wood: Wood, history: History) -> List<News> {
   claim same_trees(wood, history.after_wind)
   claim stranded_means_unfed(wood, history.after_wind)
 
+  // Every family that has no food is named, and all that's said is true.
+  claim every den: Plot { is_named_if_unfed(old wood, den, history.after_wind, result) }
+  claim every item in result {
+    item.is_about_hunger() and is_true_of_food(old wood, item, history)
+  }
+
   var news = List<News>()
   queue = by_seniority(wood)
   for turn, (den, family) in queue {
@@ -46,6 +52,14 @@ pub fn seek_food(edit wood: Wood, history: History) -> List<News> {
         resident.is_stranded != is_met(history.after_wind, plot, :food)
           or any i in turn..queue.size { queue[i].0 == plot }
       }
+    }
+
+    invariant every i in 0..turn {
+      is_named_if_unfed(old wood, queue[i].0, history.after_wind, news)
+    }
+
+    invariant every item in news {
+      item.is_about_hunger() and is_true_of_food(old wood, item, history)
     }
 
     proof same_trees_give_same_food(wood, history.after_wind)
@@ -83,11 +97,26 @@ pub fn breed(edit wood: Wood, history: History, edit rng: Rng) -> List<News> {
   proved require stranded_means_unfed(wood, history.after_wind)
   claim same_trees(old wood, wood)
   claim stranded_means_unfed(wood, history.after_wind)
+  claim every item in result { not item.is_about_hunger() }
+
+  // Every family that has food is named, and is said to lack a mate exactly when it does.
+  claim every den: Plot {
+    if (old wood).family_at(den) is some(family) and not family.is_stranded {
+      is_named(family, den, result)
+    }
+  }
+
+  claim every item in result { item.lacks_mate() == not is_met(old wood, item.den, :mate) }
 
   spring = wood  // A family that dies out this year is still a mate to the others.
   calm_spring = spring_without_wind(history)
   var news = List<News>(), eaten = Set<Plot>()
-  for (den, family) in by_seniority(spring) {
+  queue = by_seniority(spring)
+  for turn, (den, family) in queue {
+    invariant every i in 0..turn {
+      queue[i].1.is_stranded or is_named(queue[i].1, queue[i].0, news)
+    }
+
     if family.is_stranded { continue }
     willows = sources(spring, den, :food).filter(willow => not eaten.has(willow))
     event: Event = if not has_access(spring, den, :mate) {
@@ -127,6 +156,7 @@ pub fn disperse(edit wood: Wood, births: [News], edit families_so_far: Size) -> 
   proved require stranded_means_unfed(wood, wood)
   claim same_trees(old wood, wood)
   claim stranded_means_unfed(wood, old wood)
+  claim every item in result { item.event is :settled(_) }
 
   var news = List<News>()
   for birth in births {
@@ -219,6 +249,47 @@ pub spec fn History.is_consistent(self) -> Bool {
   same_families(@before_cutting, @before_wind)
     and same_families(@before_wind, @after_wind)
     and stranded_means_unfed(@before_cutting, @before_cutting)
+}
+
+pub spec fn News.is_about_hunger(self) -> Bool {
+  @event is :stranded(_) | :escaped(_, _) | :starved
+}
+
+pub spec fn News.lacks_mate(self) -> Bool {
+  @event is :no_litter(:no_mate(_), _) | :died_out(:no_mate(_))
+}
+
+spec fn is_named(family: Family, den: Plot, news: [News]) -> Bool {
+  any item in news { item.den == den and item.family == family }
+}
+
+// If the den had a family in `before`, and has no food in `after`, then the news says so.
+pub spec fn is_named_if_unfed(before: Wood, den: Plot, after: Wood, news: [News]) -> Bool {
+  family = before.family_at(den) else return true
+  is_met(after, den, :food) or any item in news {
+    item.den == den and item.family == family and item.is_about_hunger()
+  }
+}
+
+// The family did live there, and the den has no food. Windfall is blamed if it had some until the
+// wind came, and otherwise cutting, if it had some when the year began.
+pub spec fn is_true_of_food(before: Wood, item: News, history: History) -> Bool {
+  culprit: Cause? = if is_met(history.before_wind, item.den, :food) {
+    :windfall
+  } else if is_met(history.before_cutting, item.den, :food) {
+    :cutting
+  } else {
+    none
+  }
+
+  before.family_at(item.den) == item.family
+    and not is_met(history.after_wind, item.den, :food)
+    and match item.event {
+      :stranded(cause) => cause == culprit
+      :escaped(cause, to) => cause == culprit and is_met(history.after_wind, to, :food)
+      :starved => not is_met(history.before_cutting, item.den, :food)
+      else => false
+    }
 }
 
 // The families that haven't had their turn are still in their dens.

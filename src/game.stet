@@ -1,7 +1,7 @@
 // The state of a game, and what the player can do to it.
 import random { Rng }
 import ./cutting { Market, price }
-import ./families { History, stranded_means_unfed }
+import ./families { History, is_named_if_unfed, is_true_of_food, stranded_means_unfed }
 import ./habitat { same_trees_give_same_food }
 import ./landscape
 import ./plot { Plot }
@@ -204,7 +204,24 @@ pub fn Game.end_year(edit self) -> Survey {
   claim @accounts.opening_cash == result.accounts.balance()
   claim @accounts == Accounts { opening_cash: @accounts.opening_cash }
 
-  weather.grow(edit @wood)
+  // The survey names every family that's left without food, and says truly what's to blame.
+  claim every den: Plot { is_named_if_unfed(old @wood, den, @wood, result.news) }
+  claim every item in result.news {
+    if item.is_about_hunger() {
+      is_true_of_food(old @wood, item, History {
+        before_cutting: old @wood_at_new_year,
+        before_wind: weather.grown(old @wood),
+        after_wind: @wood,
+      })
+    }
+  }
+
+  // It leaves out nothing about litters and mates.
+  claim any families.breed(_, _, _) returned births {
+    every item in births { result.news.has(item) }
+  }
+
+  @wood = weather.grown(@wood)
   sky = weather.draw_weather(edit @rng)
   fallen = weather.windfall(@wood, sky, edit @rng)
   @accounts.salvage += @worth(fallen) / salvage_divisor

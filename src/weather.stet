@@ -20,10 +20,11 @@ pub fn draw_weather(edit rng: Rng) -> Weather {
   }
 }
 
-pub fn grow(edit wood: Wood) {
-  claim same_families(old wood, wood)
+pub fn grown(take wood: Wood) -> Wood {
+  claim same_families(old wood, result)
 
   for _, edit tree in wood.trees { tree.grow() }
+  wood
 }
 
 // Returns the aspens where woodpeckers have left a new den.

@@ -2,9 +2,8 @@ import random
 import ./drawings { at, drawn, plots }
 
 test "trees grow fast while they're young, and stop at their full height" {
-  var wood = drawn("^2 ^20 ^32 Y2 Y17 Y24 *8 *10 *15")
-  grow(edit wood)
-  expect wood == drawn("^4 ^21 ^32 Y5 Y18 Y24 *10 *11 *15")
+  wood = drawn("^2 ^20 ^32 Y2 Y17 Y24 *8 *10 *15")
+  expect grown(wood) == drawn("^4 ^21 ^32 Y5 Y18 Y24 *10 *11 *15")
 }
 
 test "height, age and exposure each add to the risk of windfall" {
