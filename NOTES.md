@@ -5,6 +5,9 @@
   a 20 m tree reaches 20 m. Real squirrels do about twice that.
 - **What does it mean to "isolate" a den?** Taken widely: the den loses its last round trip to food,
   or its last round trip to another family, or its own tree. Empty dens are named too.
+- **Does a warning have to name the way that a family goes?** Taken as no. A family in its last year
+  without a litter may be stranded, and is then only warned of starving. If its food comes back but
+  it has no litter, it dies out, two surveys after it was warned of that.
 - **How does a game end?** The spec doesn't say. README.md gives the goal that was chosen.
 
 ## Rules that must always hold

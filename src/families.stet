@@ -42,6 +42,17 @@ pub fn seek_food(edit wood: Wood, history: History) -> List<News> {
     item.is_about_hunger() and is_true_of_food(old wood, item, history)
   }
 
+  // Only a family that was already stranded can starve, and one that's stranded now is warned.
+  claim every den: Plot {
+    if (old wood).family_at(den) is some(family) {
+      family.is_stranded or any home: Plot { lives_at(wood, home, family) }
+    }
+  }
+
+  claim every den: Plot {
+    if wood.family_at(den) is some(family) and family.is_stranded { is_warned(family, result) }
+  }
+
   var news = List<News>()
   queue = by_seniority(wood)
   for turn, (den, family) in queue {
@@ -49,7 +60,8 @@ pub fn seek_food(edit wood: Wood, history: History) -> List<News> {
     invariant are_at_home(wood, queue, turn)
     invariant every plot: Plot {
       if wood.family_at(plot) is some(resident) {
-        resident.is_stranded != is_met(history.after_wind, plot, :food)
+        (resident.is_stranded != is_met(history.after_wind, plot, :food)
+            and (not resident.is_stranded or is_warned(resident, news)))
           or any i in turn..queue.size { queue[i].0 == plot }
       }
     }
@@ -60,6 +72,13 @@ pub fn seek_food(edit wood: Wood, history: History) -> List<News> {
 
     invariant every item in news {
       item.is_about_hunger() and is_true_of_food(old wood, item, history)
+    }
+
+    invariant every i in 0..turn {
+      queue[i].1.is_stranded or any plot: Plot {
+        lives_at(wood, plot, queue[i].1)
+          and (plot == queue[i].0 or is_met(history.after_wind, plot, :food))
+      }
     }
 
     proof same_trees_give_same_food(wood, history.after_wind)
@@ -107,6 +126,9 @@ pub fn breed(edit wood: Wood, history: History, edit rng: Rng) -> List<News> {
   }
 
   claim every item in result { item.lacks_mate() == not is_met(old wood, item.den, :mate) }
+  claim every den: Plot {
+    is_fair_season((old wood).family_at(den), wood.family_at(den), result)
+  }
 
   spring = wood  // A family that dies out this year is still a mate to the others.
   calm_spring = spring_without_wind(history)
@@ -115,6 +137,12 @@ pub fn breed(edit wood: Wood, history: History, edit rng: Rng) -> List<News> {
   for turn, (den, family) in queue {
     invariant every i in 0..turn {
       queue[i].1.is_stranded or is_named(queue[i].1, queue[i].0, news)
+    }
+
+    invariant are_at_home(wood, queue, turn)
+    invariant every plot: Plot {
+      is_fair_season(spring.family_at(plot), wood.family_at(plot), news)
+        or any i in turn..queue.size { queue[i].0 == plot }
     }
 
     if family.is_stranded { continue }
@@ -157,6 +185,14 @@ pub fn disperse(edit wood: Wood, births: [News], edit families_so_far: Size) -> 
   claim same_trees(old wood, wood)
   claim stranded_means_unfed(wood, old wood)
   claim every item in result { item.event is :settled(_) }
+
+  // A kit never takes another family's den, and starts with a clean slate.
+  claim every den: Plot {
+    wood.family_at(den) == (old wood).family_at(den)
+      or ((old wood).family_at(den) is none
+        and wood.family_at(den) is some(kit)
+        and not is_at_risk(kit))
+  }
 
   var news = List<News>()
   for birth in births {
@@ -290,6 +326,39 @@ pub spec fn is_true_of_food(before: Wood, item: News, history: History) -> Bool 
       :starved => not is_met(history.before_cutting, item.den, :food)
       else => false
     }
+}
+
+// The family could be gone after one more year.
+pub spec fn is_at_risk(family: Family) -> Bool {
+  family.is_stranded or family.barren_years + 1 >= max_barren_years
+}
+
+pub spec fn nobody_is_at_risk(wood: Wood) -> Bool {
+  every den: Plot {
+    if wood.family_at(den) is some(family) { not is_at_risk(family) }
+  }
+}
+
+// The news says that the family will starve, or will die out, next year.
+pub spec fn is_warned(family: Family, news: [News]) -> Bool {
+  any item in news {
+    item.family.number == family.number and item.event is :stranded(_) | :no_litter(_, 1)
+  }
+}
+
+// The family lives in this den, and is as it was, but for being stranded or not.
+spec fn lives_at(wood: Wood, den: Plot, family: Family) -> Bool {
+  wood.family_at(den) is some(resident)
+    and resident == Family { ..family, is_stranded: resident.is_stranded }
+}
+
+// In the breeding season, a den only loses a family that was at risk, and a family that's put at
+// risk is warned.
+spec fn is_fair_season(before: Family?, after: Family?, news: [News]) -> Bool {
+  was = before else return after is none
+  if was.is_stranded { return after == was }
+  family = after else return is_at_risk(was)
+  family.number == was.number and (not is_at_risk(family) or is_warned(family, news))
 }
 
 // The families that haven't had their turn are still in their dens.

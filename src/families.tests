@@ -82,6 +82,15 @@ test "families that are cut off from each other count down, and die out" {
   expect wood.homes().is_empty()
 }
 
+test "a year spent stranded puts off dying out, but doesn't start the count again" {
+  var wood = drawn("*8 Y20@ *10")
+  wood.set_family(at("B1"), Family { number: 0, barren_years: 3 })
+  wood = after_seeking_food(year_in(wood, cut: "C1")).0
+  expect breed_in(edit wood).is_empty()
+  wood.trees[at("A1")].grow()
+  expect year_of_first_family(year_in(wood)) == [:died_out(:no_mate(none))]
+}
+
 test "a litter starts the count again" {
   var wood = drawn("*10 *10 Y20@ . Y20@")
   wood.set_family(at("C1"), Family { number: 0, barren_years: 3 })

@@ -1,7 +1,10 @@
 // The state of a game, and what the player can do to it.
 import random { Rng }
 import ./cutting { Market, price }
-import ./families { History, is_named_if_unfed, is_true_of_food, stranded_means_unfed }
+import ./families {
+  History, News, is_at_risk, is_named_if_unfed, is_true_of_food, is_warned, nobody_is_at_risk,
+  stranded_means_unfed,
+}
 import ./habitat { same_trees_give_same_food }
 import ./landscape
 import ./plot { Plot }
@@ -28,6 +31,7 @@ pub type Game {
   pub readonly kits_born: Int = 0,
   families_so_far: Size,
   wood_at_new_year: Wood,
+  last_news: ProofOnly<List<News>> = proof_only([]),
   rng: Rng,
 }
   // No family's tree is ever marked for felling.
@@ -36,6 +40,12 @@ pub type Game {
   claim same_families(@wood_at_new_year, @wood)
   // A family starts the year with food, unless it's stranded.
   claim stranded_means_unfed(@wood_at_new_year, @wood_at_new_year)
+  // The last survey warned of every family that this year could take.
+  claim every den: Plot {
+    if @wood_at_new_year.family_at(den) is some(family) and is_at_risk(family) {
+      is_warned(family, @last_news)
+    }
+  }
 
 pub table Refusal | reason: Str {
   no_tree         | "there's no tree there"
@@ -57,7 +67,7 @@ pub fn Game.new(seed: u32) -> Game {
 }
 
 pub fn Game.in_wood(take wood: Wood, take rng: Rng) -> Game {
-  proved require stranded_means_unfed(wood, wood)
+  proved require stranded_means_unfed(wood, wood) and nobody_is_at_risk(wood)
 
   Game { families_so_far: wood.homes().size, wood_at_new_year: wood, wood, rng }
 }
@@ -221,6 +231,14 @@ pub fn Game.end_year(edit self) -> Survey {
     every item in births { result.news.has(item) }
   }
 
+  // No family vanishes without a warning in the survey before.
+  claim @last_news == result.news
+  claim every den: Plot {
+    if (old @wood).family_at(den) is some(family) and not is_warned(family, old @last_news) {
+      any home: Plot { @wood.family_at(home)?.number == family.number }
+    }
+  }
+
   @wood = weather.grown(@wood)
   sky = weather.draw_weather(edit @rng)
   fallen = weather.windfall(@wood, sky, edit @rng)
@@ -252,6 +270,7 @@ pub fn Game.end_year(edit self) -> Survey {
   @kits_born += survey.kits()
   @year += 1
   @wood_at_new_year = @wood
+  @last_news = proof_only(survey.news)
   @accounts = Accounts { opening_cash: @cash() }
   @market = @rng.between(80, 120)
   @seedlings_left = seedlings_per_year

@@ -1,7 +1,7 @@
 // Makes the woodlot that a game starts with.
 import random { Rng }
 import ./cutting { price }
-import ./families { stranded_means_unfed }
+import ./families { nobody_is_at_risk, stranded_means_unfed }
 import ./habitat { has_access, is_met, sources }
 import ./plot { Plot, all_plots, row_count }
 import ./routes { can_reach_and_return }
@@ -16,12 +16,12 @@ const min_timber = 9000
 
 // Draws woods at random until one is fit to start with.
 pub fn generate(edit rng: Rng) -> Wood {
-  claim stranded_means_unfed(result, result)
+  claim stranded_means_unfed(result, result) and nobody_is_at_risk(result)
 
   loop {
     var wood = Wood { brook: brook(edit rng) }
     for plot in all_plots() {
-      invariant nobody_is_stranded(wood)
+      invariant nobody_is_at_risk(wood)
 
       if wild_tree(wood, plot, edit rng) is some(tree) { wood.trees[plot] = tree }
     }
@@ -57,7 +57,7 @@ fn wild_tree(wood: Wood, plot: Plot, edit rng: Rng) -> Tree? {
 }
 
 fn settle_founders(edit wood: Wood, edit rng: Rng) {
-  claim if nobody_is_stranded(old wood) { nobody_is_stranded(wood) }
+  claim if nobody_is_at_risk(old wood) { nobody_is_at_risk(wood) }
 
   var places = wood.trees.keys().filter(plot => wood.trees[plot].can_have_hollow()), number = 0
   rng.shuffle(edit places)
@@ -87,10 +87,4 @@ fn is_fair_start(wood: Wood) -> Bool {
 
 fn is_west_of_brook(wood: Wood, plot: Plot) -> Bool {
   wood.brook.any(water => water.row == plot.row and water.column > plot.column)
-}
-
-spec fn nobody_is_stranded(wood: Wood) -> Bool {
-  every den: Plot {
-    if wood.family_at(den) is some(family) { not family.is_stranded }
-  }
 }
