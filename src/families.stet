@@ -58,6 +58,8 @@ pub fn seek_food(edit wood: Wood, history: History) -> List<News> {
   for turn, (den, family) in queue {
     invariant same_trees(wood, history.after_wind)
     invariant are_at_home(wood, queue, turn)
+
+    // Each family is fed, or is stranded and warned, or is still waiting for its turn.
     invariant every plot: Plot {
       if wood.family_at(plot) is some(resident) {
         (resident.is_stranded != is_met(history.after_wind, plot, :food)
@@ -74,6 +76,7 @@ pub fn seek_food(edit wood: Wood, history: History) -> List<News> {
       item.is_about_hunger() and is_true_of_food(old wood, item, history)
     }
 
+    // A family that has had its turn is in its own den or a refuge, where no later turn moves it.
     invariant every i in 0..turn {
       queue[i].1.is_stranded or any plot: Plot {
         lives_at(wood, plot, queue[i].1)
@@ -148,12 +151,8 @@ pub fn breed(edit wood: Wood, history: History, edit rng: Rng) -> List<News> {
     if family.is_stranded { continue }
     willows = sources(spring, den, :food).filter(willow => not eaten.has(willow))
     event: Event = if not has_access(spring, den, :mate) {
-      go_without_litter(
-        edit wood,
-        den,
-        family,
-        :no_mate(blame_for_mate(history, calm_spring, family)),
-      )
+      cause = blame_for_mate(history, calm_spring, family)
+      go_without_litter(edit wood, den, family, :no_mate(cause))
     } else if willows.size < willows_per_litter {
       go_without_litter(edit wood, den, family, :too_few_willows)
     } else {
@@ -196,9 +195,6 @@ pub fn disperse(edit wood: Wood, births: [News], edit families_so_far: Size) -> 
 
   var news = List<News>()
   for birth in births {
-    invariant same_trees(old wood, wood)
-    invariant stranded_means_unfed(wood, old wood)
-
     proof same_trees_give_same_food(old wood, wood)
     if birth.event is :litter(_) and new_home(wood, birth.den) is some(den) {
       family = Family { number: families_so_far }

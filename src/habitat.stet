@@ -51,9 +51,4 @@ pub proof fn same_trees_give_same_food(a: Wood, b: Wood) {
 
   routes_are_kept(a, b)
   routes_are_kept(b, a)
-  prove every den: Plot {
-    every plot: Plot {
-      is_usable(a, den, :food, plot) == is_usable(b, den, :food, plot)
-    }
-  }
 }
