@@ -214,6 +214,11 @@ pub fn Game.end_year(edit self) -> Survey {
   claim @accounts.opening_cash == result.accounts.balance()
   claim @accounts == Accounts { opening_cash: @accounts.opening_cash }
 
+  // The only trees to go are those that the survey says blew down.
+  claim every plot: Plot {
+    @wood.trees.has(plot) == ((old @wood).trees.has(plot) and not result.blown_down.has(plot))
+  }
+
   // The survey names every family that's left without food, and says truly what's to blame.
   claim every den: Plot { is_named_if_unfed(old @wood, den, @wood, result.news) }
   claim every item in result.news {

@@ -9,7 +9,7 @@ import ./plot { Plot }
 import ./prose { dollars }
 import ./tree { Species }
 import ./views
-import ./wood { keeps_trees }
+import ./wood { Wood, keeps_trees }
 
 pub type Session { game: Game, pub readonly state: State = :playing }
 
@@ -37,6 +37,16 @@ pub fn Session.respond(edit self, line: Str) -> Text {
     keeps_trees((old @game).wood, @game.wood)
   }
 
+  // Nor does one cost anything, unless it adds a tree or a den.
+  claim if not is_confirmed
+      and @game.year == (old @game).year
+      and @game.balance() != (old @game).balance() {
+    any plot: Plot { has_gained((old @game).wood, @game.wood, plot) }
+  }
+
+  // A year never ends without its survey being shown.
+  claim every Game.end_year(_) returned survey { result.contains(survey.report()) }
+
   asked = replace(edit @state, :playing)
   notice = called_off(asked)
   order = command.parse(line) catch misread { return notice + misread.advice }
@@ -46,6 +56,11 @@ pub fn Session.respond(edit self, line: Str) -> Text {
     :no if asked != :playing => notice.trim_end()
     else => notice + @obey(order)
   }
+}
+
+spec fn has_gained(before: Wood, after: Wood, plot: Plot) -> Bool {
+  (after.trees.has(plot) and not before.trees.has(plot))
+    or (after.has_den(plot) and not before.has_den(plot))
 }
 
 table called_off(asked: State) -> Str {

@@ -72,6 +72,21 @@ test "a new box comes with its prospects" {
   expect session.respond("box a1") == "Not A1: there's a den less than 30 m away."
 }
 
+test "the list of dens counts food and mates only with a way there and back" {
+  var session = session_in("*10 Y20@ . ^30@ . . ^10o *10")
+  expect session.respond("dens") == """
+    Pip's hollow at B1
+      food:  A1
+      mates: D1
+    Moss's hollow at D1
+      food:  A1
+      mates: B1
+    the empty box at G1
+      food:  H1
+      mates: none
+    """
+}
+
 test "a year can't end while trees are marked" {
   var session = session_in("^30 Y20@ *10")
   _ = session.respond("mark a1")

@@ -22,6 +22,7 @@ pub fn draw_weather(edit rng: Rng) -> Weather {
 
 pub fn grown(take wood: Wood) -> Wood {
   claim same_families(old wood, result)
+  claim every plot: Plot { result.trees.has(plot) == (old wood).trees.has(plot) }
 
   for _, edit tree in wood.trees { tree.grow() }
   wood
