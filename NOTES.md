@@ -5,6 +5,8 @@
   a 20 m tree reaches 20 m. Real squirrels do about twice that.
 - **What does it mean to "isolate" a den?** Taken widely: the den loses its last round trip to food,
   or its last round trip to another family, or its own tree. Empty dens are named too.
+- **Can windfall strand a family from a mate that it didn't have yet?** Taken as yes, if this year's
+  growth or another family's escape would have brought it one, but for the wind.
 - **Does a warning have to name the way that a family goes?** Taken as no. A family in its last year
   without a litter may be stranded, and is then only warned of starving. If its food comes back but
   it has no litter, it dies out, two surveys after it was warned of that.
@@ -24,9 +26,10 @@
 ## Other rules that a player would notice
 The game's `rules` command gives the prices, the growth rates and the needs of a litter.
 - A year ends in this order: growth, windfall, new hollows, escapes, litters, and kits settling.
+- A family that stays stranded from food doesn't try to breed, so the survey leaves out its mates.
 - The warning before a cut is about the wood as it stands, without the coming growth or wind.
 - Windfall is blamed if the family would have had its round trip without this year's wind, in the
-  den that it would then have had. Otherwise cutting is, if it took a round trip that the family had.
+  den that it would then have had. Otherwise cutting is, if it took the family's food or mate.
 - A family that escapes and leaves its last mate behind is stranded from mates too, unless it was
   already stranded from food a year ago and nothing this year is to blame.
 - Only the height of the launch matters. A squirrel can land on a sapling, but can't leave it.
