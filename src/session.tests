@@ -115,6 +115,22 @@ test "the game is lost when the last family starves" {
   expect session.state == :over
 }
 
+test "a family that's stranded in its last barren year is warned of dying out too" {
+  var session = session_in("*10 ^30@ . . ^10 *10\n.\n.\n.\n^32 ^32 ^32 ^32 ^32 ^32")
+  for line in ["mark a5 b5 c5 d5 e5 f5", "cut", "yes", "next", "next", "next"] {
+    _ = session.respond(line)
+  }
+
+  for line in ["mark a1", "cut", "yes"] { _ = session.respond(line) }
+  warning = session.respond("next")
+  expect warning.contains("B1 Pip       STRANDED by cutting")
+
+  // A refuge saves it from starving, but it still has no mate.
+  _ = session.respond("box e1")
+  expect session.respond("next").contains("E1 Pip       DIED OUT")
+  expect warning.contains("DIE OUT")
+}
+
 test "the opening and the rules fit a terminal" {
   var session = Session.new(1)
   text = session.opening() + "\n" + session.respond("rules")
