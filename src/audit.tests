@@ -88,9 +88,37 @@ fn Year.strandings(self, den: Plot) -> List<(Plot, Text)> {
   said
 }
 
+// Returns the report's lines, with the wrapping undone and single spaces between words.
+fn entries_of(report: Str) -> List<Text> {
+  report.replace("\n     ", " ").lines().map(line => line.words().list().join(" "))
+}
+
+// Returns all that the report says of one family. A kit named Pip 2 isn't Pip.
+fn said_of(family: Family, report: Str) -> Text {
+  entries_of(report)
+    .filter_map(entry => try (try entry.cut(' ').1).strip_prefix("{family.name()} "))
+    .filter(words => not words[0].is_digit())
+    .join(" ")
+}
+
+// A family only goes in a way that the survey gives, and that the survey before warned of.
+fn audit_losses(report: Str, last_report: Str, start: Model, now: Model) {
+  for _, family in start.homes {
+    said = said_of(family, report)
+    expect (said.contains("STARVED") or said.contains("DIED OUT")) == (now.home_of(family) is none)
+    if said.contains("STARVED") {
+      expect said_of(family, last_report).contains("starve next year")
+    }
+
+    if said.contains("DIED OUT") {
+      expect said_of(family, last_report).contains("DIE OUT next year")
+    }
+  }
+}
+
 // Checks that the report has each stranding, with its family, den and cause, and has no others.
 fn audit_strandings(report: Str, year: Year) {
-  entries = report.replace("\n     ", " ").lines().map(line => line.words().list().join(" "))
+  entries = entries_of(report)
   var count = 0
   for den, family in year.start.homes {
     for (place, words) in year.strandings(den) {
@@ -105,7 +133,7 @@ fn audit_strandings(report: Str, year: Year) {
   expect report.lower_ascii().count("stranded") == count
 }
 
-fn audit_year_end(edit game: Game, new_year: Wood, last_news: [News]) -> List<News> {
+fn audit_year_end(edit game: Game, new_year: Wood, last_report: Str) -> Survey {
   was_cut = new_year.trees.any((plot, tree) => game.wood.trees.get(plot)?.height != tree.height)
   grown = weather.grown(game.wood)
   cash = game.cash()
@@ -136,27 +164,25 @@ fn audit_year_end(edit game: Game, new_year: Wood, last_news: [News]) -> List<Ne
     }
   }
 
-  warned = last_news.filter(is_warning).map(item => Int(item.family.number))
+  audit_losses(report, last_report, year.start, now)
   survivors = family_numbers(game.wood)
   expect Set.of(survivors).size == survivors.size
-  expect family_numbers(new_year).all(number => survivors.has(number) or warned.has(number))
-  survey.news
+  survey
 }
 
 fn family_numbers(wood: Wood) -> List<Int> {
   wood.trees.filter_map((_, tree) => Int((try tree.family()).number))
 }
 
-fn is_warning(item: News) -> Bool { item.event is :stranded(_) | :no_litter(_, 1) }
-
 fn audit_game(seed: u32) -> List<News> {
-  var game = Game.new(seed), rng = random.new(seed), news = List<News>(), all_news = List<News>()
+  var game = Game.new(seed), rng = random.new(seed), last_report = "", all_news = List<News>()
   while ending(game) is none {
     new_year = copy game.wood
     if rng.chance(0.4) { audit_cut(edit game, 5, edit rng) }
     Forester.all[Int(seed) % Forester.all.size].work(edit game)
-    news = audit_year_end(edit game, new_year, news)
-    all_news.extend(news)
+    survey = audit_year_end(edit game, new_year, last_report)
+    last_report = survey.report()
+    all_news.extend(survey.news)
   }
 
   all_news
@@ -205,13 +231,14 @@ fn fragile_wood(edit rng: Rng) -> Wood {
 
 // Plays five years, with no thought for money, and returns each year's news.
 fn audit_fragile_wood(seed: u32) -> List<List<News>> {
-  var rng = random.new(seed), years = List<List<News>>()
+  var rng = random.new(seed), years = List<List<News>>(), last_report = ""
   var game = Game.in_wood(fragile_wood(edit rng), random.new(~seed))
   for _ in 0..5 {
     new_year = copy game.wood
     if rng.chance(0.6) { audit_cut(edit game, 3, edit rng) }
-    news = audit_year_end(edit game, new_year, years.last() else [])
-    years.push(news)
+    survey = audit_year_end(edit game, new_year, last_report)
+    last_report = survey.report()
+    years.push(survey.news)
   }
 
   years

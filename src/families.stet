@@ -42,10 +42,16 @@ pub fn seek_food(edit wood: Wood, history: History) -> List<News> {
     item.is_about_hunger() and is_true_of_food(old wood, item, history)
   }
 
-  // Only a family that was already stranded can starve, and one that's stranded now is warned.
+  // No family comes from nowhere, or goes without a word. One that's stranded now is warned.
+  claim every den: Plot {
+    if wood.family_at(den) is some(family) {
+      any home: Plot { lives_at(old wood, home, family) }
+    }
+  }
+
   claim every den: Plot {
     if (old wood).family_at(den) is some(family) {
-      family.is_stranded or any home: Plot { lives_at(wood, home, family) }
+      is_reported_dead(family, result) or any home: Plot { lives_at(wood, home, family) }
     }
   }
 
@@ -58,6 +64,12 @@ pub fn seek_food(edit wood: Wood, history: History) -> List<News> {
   for turn, (den, family) in queue {
     invariant same_trees(wood, history.after_wind)
     invariant are_at_home(wood, queue, turn)
+
+    invariant every plot: Plot {
+      if wood.family_at(plot) is some(resident) {
+        any home: Plot { lives_at(old wood, home, resident) }
+      }
+    }
 
     // Each family is fed, or is stranded and warned, or is still waiting for its turn.
     invariant every plot: Plot {
@@ -78,7 +90,7 @@ pub fn seek_food(edit wood: Wood, history: History) -> List<News> {
 
     // A family that has had its turn is in its own den or a refuge, where no later turn moves it.
     invariant every i in 0..turn {
-      queue[i].1.is_stranded or any plot: Plot {
+      is_reported_dead(queue[i].1, news) or any plot: Plot {
         lives_at(wood, plot, queue[i].1)
           and (plot == queue[i].0 or is_met(history.after_wind, plot, :food))
       }
@@ -129,6 +141,12 @@ pub fn breed(edit wood: Wood, history: History, edit rng: Rng) -> List<News> {
   }
 
   claim every item in result { item.lacks_mate() == not is_met(old wood, item.den, :mate) }
+  claim every item in result {
+    if item.event is :died_out(_) {
+      (old wood).family_at(item.den) == item.family and is_on_last_chance(item.family)
+    }
+  }
+
   claim every den: Plot {
     is_fair_season((old wood).family_at(den), wood.family_at(den), result)
   }
@@ -325,9 +343,9 @@ pub spec fn is_true_of_food(before: Wood, item: News, history: History) -> Bool 
 }
 
 // The family could be gone after one more year.
-pub spec fn is_at_risk(family: Family) -> Bool {
-  family.is_stranded or family.barren_years + 1 >= max_barren_years
-}
+pub spec fn is_at_risk(family: Family) -> Bool { family.is_stranded or is_on_last_chance(family) }
+
+spec fn is_on_last_chance(family: Family) -> Bool { family.barren_years + 1 >= max_barren_years }
 
 pub spec fn nobody_is_at_risk(wood: Wood) -> Bool {
   every den: Plot {
@@ -335,10 +353,27 @@ pub spec fn nobody_is_at_risk(wood: Wood) -> Bool {
   }
 }
 
-// The news says that the family will starve, or will die out, next year.
+// The news warns of each way that next year could take the family.
 pub spec fn is_warned(family: Family, news: [News]) -> Bool {
+  (not family.is_stranded or is_warned_of_starving(family, news))
+    and (not is_on_last_chance(family) or is_warned_of_dying_out(family, news))
+}
+
+pub spec fn is_warned_of_starving(family: Family, news: [News]) -> Bool {
   any item in news {
-    item.family.number == family.number and item.event is :stranded(_) | :no_litter(_, 1)
+    item.family.number == family.number and item.event is :stranded(_)
+  }
+}
+
+pub spec fn is_warned_of_dying_out(family: Family, news: [News]) -> Bool {
+  any item in news {
+    item.family.number == family.number and item.event is :no_litter(_, 1)
+  }
+}
+
+pub spec fn is_reported_dead(family: Family, news: [News]) -> Bool {
+  any item in news {
+    item.family.number == family.number and item.event is :starved | :died_out(_)
   }
 }
 
@@ -348,13 +383,13 @@ spec fn lives_at(wood: Wood, den: Plot, family: Family) -> Bool {
     and resident == Family { ..family, is_stranded: resident.is_stranded }
 }
 
-// In the breeding season, a den only loses a family that was at risk, and a family that's put at
-// risk is warned.
+// In the breeding season, a den only loses a family that's reported dead, and a family that's put
+// at risk is warned.
 spec fn is_fair_season(before: Family?, after: Family?, news: [News]) -> Bool {
   was = before else return after is none
   if was.is_stranded { return after == was }
-  family = after else return is_at_risk(was)
-  family.number == was.number and (not is_at_risk(family) or is_warned(family, news))
+  family = after else return is_reported_dead(was, news)
+  family.number == was.number and is_warned(family, news)
 }
 
 // The families that haven't had their turn are still in their dens.

@@ -2,8 +2,8 @@
 import random { Rng }
 import ./cutting { Market, price }
 import ./families {
-  History, News, is_at_risk, is_named_if_unfed, is_true_of_food, is_warned, nobody_is_at_risk,
-  stranded_means_unfed,
+  History, News, is_named_if_unfed, is_reported_dead, is_true_of_food, is_warned,
+  is_warned_of_dying_out, is_warned_of_starving, nobody_is_at_risk, stranded_means_unfed,
 }
 import ./habitat { same_trees_give_same_food }
 import ./landscape
@@ -40,11 +40,9 @@ pub type Game {
   claim same_families(@wood_at_new_year, @wood)
   // A family starts the year with food, unless it's stranded.
   claim stranded_means_unfed(@wood_at_new_year, @wood_at_new_year)
-  // The last survey warned of every family that this year could take.
+  // The last survey warned of each way that this year could take a family.
   claim every den: Plot {
-    if @wood_at_new_year.family_at(den) is some(family) and is_at_risk(family) {
-      is_warned(family, @last_news)
-    }
+    if @wood_at_new_year.family_at(den) is some(family) { is_warned(family, @last_news) }
   }
 
 pub table Refusal | reason: Str {
@@ -236,11 +234,19 @@ pub fn Game.end_year(edit self) -> Survey {
     every item in births { result.news.has(item) }
   }
 
-  // No family vanishes without a warning in the survey before.
+  // No family vanishes unless the survey says how, and the survey before warned of that very end.
   claim @last_news == result.news
   claim every den: Plot {
-    if (old @wood).family_at(den) is some(family) and not is_warned(family, old @last_news) {
+    if (old @wood).family_at(den) is some(family) and not is_reported_dead(family, result.news) {
       any home: Plot { @wood.family_at(home)?.number == family.number }
+    }
+  }
+
+  claim every item in result.news {
+    match item.event {
+      :starved => is_warned_of_starving(item.family, old @last_news)
+      :died_out(_) => is_warned_of_dying_out(item.family, old @last_news)
+      else => true
     }
   }
 
