@@ -7,9 +7,6 @@
   or its last round trip to another family, or its own tree. Empty dens are named too.
 - **Can windfall strand a family from a mate that it didn't have yet?** Taken as yes, if this year's
   growth or another family's escape would have brought it one, but for the wind.
-- **Does a warning have to name the way that a family goes?** Taken as no. A family in its last year
-  without a litter may be stranded, and is then only warned of starving. If its food comes back but
-  it has no litter, it dies out, two surveys after it was warned of that.
 - **How does a game end?** The spec doesn't say. README.md gives the goal that was chosen.
 
 ## Rules that must always hold
@@ -20,7 +17,7 @@
    isolate, and of no others.
 4. A taller tree never fetches less than a shorter one.
 5. The survey names every stranded family, and blames cutting or windfall truthfully. No family
-   vanishes without a warning in the survey before.
+   starves or dies out unless the survey before warned of that very end.
 6. The books balance: I'm paid what I was quoted, and never charged for something that was refused.
 
 ## Other rules that a player would notice

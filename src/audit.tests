@@ -193,8 +193,8 @@ test "every warning and every survey agrees with the model" {
   news = List.filled_by(24, seed => audit_game(u32(seed))).flat_map(items => items)
 
   // The games have to be eventful enough for that to mean something.
-  expect news.any(item => item.event == :stranded(:cutting))
-  expect news.any(item => item.event == :stranded(:windfall))
+  expect news.any(item => item.event is :stranded(:cutting, _))
+  expect news.any(item => item.event is :stranded(:windfall, _))
   expect news.any(item => item.event is :escaped(_, _))
   expect news.any(item => item.event == :starved)
   expect news.any(item => item.event is :died_out(_))

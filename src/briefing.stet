@@ -1,10 +1,10 @@
 // What a new player is told.
 import ./cutting { price }
 import ./ending { goal_families, last_year }
-import ./families { max_barren_years, willows_per_litter }
+import ./families { willows_per_litter }
 import ./game { box_cost, living_cost, seedling_cost, seedlings_per_year }
 import ./prose { dollars, paragraph }
-import ./tree { Species, grown_height }
+import ./tree { Species, grown_height, max_barren_years }
 import ./wood { den_spacing }
 
 pub const introduction = """

@@ -4,11 +4,10 @@ import ./cutting { loses }
 import ./habitat { Need, has_access, is_met, same_trees_give_same_food, sources }
 import ./plot { Plot }
 import ./routes { can_reach, has_route }
-import ./tree { Family }
+import ./tree { Family, max_barren_years }
 import ./wood { Wood, same_families, same_trees }
 
 pub const willows_per_litter = 2
-pub const max_barren_years = 4  // A family dies out after this many years in a row with no litter.
 
 // The wood at three points in the year, which show what's to blame for a loss.
 pub data History { before_cutting: Wood, before_wind: Wood, after_wind: Wood }
@@ -18,8 +17,9 @@ pub type Cause = cutting | windfall
 // A line of the survey. `den` is where the family was when it happened.
 pub data News { family: Family, den: Plot, event: Event }
 
+// `years_left` is how many more years without a litter it would take for the family to die out.
 pub type Event =
-  | stranded(Cause)
+  | stranded(Cause, years_left: Size)
   | escaped(Cause?, to: Plot)  // There's no cause if only last year is to blame.
   | starved
   | litter(kits: Size)
@@ -116,7 +116,8 @@ pub fn seek_food(edit wood: Wood, history: History) -> List<News> {
 
       // The panic can't be reached.
       prove cause is not none
-      :stranded(cause else panic("a family that isn't stranded starts the year with food"))
+      culprit = cause else panic("a family that isn't stranded starts the year with food")
+      :stranded(culprit, max_barren_years - family.barren_years)
     }
 
     news.push(News { family, den, event })
@@ -302,7 +303,7 @@ pub spec fn History.is_consistent(self) -> Bool {
 }
 
 pub spec fn News.is_about_hunger(self) -> Bool {
-  @event is :stranded(_) | :escaped(_, _) | :starved
+  @event is :stranded(_, _) | :escaped(_, _) | :starved
 }
 
 pub spec fn News.lacks_mate(self) -> Bool {
@@ -335,7 +336,7 @@ pub spec fn is_true_of_food(before: Wood, item: News, history: History) -> Bool 
   before.family_at(item.den) == item.family
     and not is_met(history.after_wind, item.den, :food)
     and match item.event {
-      :stranded(cause) => cause == culprit
+      :stranded(cause, _) => cause == culprit
       :escaped(cause, to) => cause == culprit and is_met(history.after_wind, to, :food)
       :starved => not is_met(history.before_cutting, item.den, :food)
       else => false
@@ -345,7 +346,9 @@ pub spec fn is_true_of_food(before: Wood, item: News, history: History) -> Bool 
 // The family could be gone after one more year.
 pub spec fn is_at_risk(family: Family) -> Bool { family.is_stranded or is_on_last_chance(family) }
 
-spec fn is_on_last_chance(family: Family) -> Bool { family.barren_years + 1 >= max_barren_years }
+pub spec fn is_on_last_chance(family: Family) -> Bool {
+  family.barren_years + 1 >= max_barren_years
+}
 
 pub spec fn nobody_is_at_risk(wood: Wood) -> Bool {
   every den: Plot {
@@ -361,13 +364,13 @@ pub spec fn is_warned(family: Family, news: [News]) -> Bool {
 
 pub spec fn is_warned_of_starving(family: Family, news: [News]) -> Bool {
   any item in news {
-    item.family.number == family.number and item.event is :stranded(_)
+    item.family.number == family.number and item.event is :stranded(_, _)
   }
 }
 
 pub spec fn is_warned_of_dying_out(family: Family, news: [News]) -> Bool {
   any item in news {
-    item.family.number == family.number and item.event is :no_litter(_, 1)
+    item.family.number == family.number and item.event is :no_litter(_, 1) | :stranded(_, 1)
   }
 }
 

@@ -20,8 +20,8 @@ fn after_seeking_food(history: History) -> (Wood, List<Event>) {
 
 test "the blame goes to whatever took the last route" {
   wood = drawn("Y24@ ^15 *15 . ^10\n. ^15")
-  expect after_seeking_food(year_in(wood, cut: "B1 B2", blown: "E1")).1 == [:stranded(:cutting)]
-  expect after_seeking_food(year_in(wood, cut: "B1", blown: "B2")).1 == [:stranded(:windfall)]
+  expect after_seeking_food(year_in(wood, cut: "B1 B2", blown: "E1")).1 == [:stranded(:cutting, 4)]
+  expect after_seeking_food(year_in(wood, cut: "B1", blown: "B2")).1 == [:stranded(:windfall, 4)]
   expect after_seeking_food(year_in(wood, cut: "B1", blown: "E1")).1.is_empty()
 }
 
@@ -49,7 +49,7 @@ test "a family escapes by a one-way glide, to a den that has food" {
 test "when two families need one refuge, the older gets it" {
   (_, events) =
     after_seeking_food(year_in(drawn("*10 ^30@ . . ^10o . . ^30@ *10\n. . . . *10"), cut: "A1 I1"))
-  expect events == [:escaped(:cutting, at("E1")), :stranded(:cutting)]
+  expect events == [:escaped(:cutting, at("E1")), :stranded(:cutting, 4)]
 }
 
 fn breed_in(edit wood: Wood, cut: Str = "") -> List<News> {

@@ -2,7 +2,7 @@
 import random { Rng }
 import ./cutting { Market, price }
 import ./families {
-  History, News, is_named_if_unfed, is_reported_dead, is_true_of_food, is_warned,
+  History, News, is_named_if_unfed, is_on_last_chance, is_reported_dead, is_true_of_food, is_warned,
   is_warned_of_dying_out, is_warned_of_starving, nobody_is_at_risk, stranded_means_unfed,
 }
 import ./habitat { same_trees_give_same_food }
@@ -262,6 +262,14 @@ pub fn Game.end_year(edit self) -> Survey {
 
   history = History { before_cutting: @wood_at_new_year, before_wind, after_wind: @wood }
   moves = families.seek_food(edit @wood, history)
+
+  // A family's warning goes with it to its new den.
+  prove every den: Plot {
+    if @wood.family_at(den) is some(family) and is_on_last_chance(family) {
+      is_warned_of_dying_out(family, @last_news)
+    }
+  }
+
   births = families.breed(edit @wood, history, edit @rng)
   proof same_trees_give_same_food(@wood, history.after_wind)
   settlers = families.disperse(edit @wood, births, edit @families_so_far)

@@ -1,5 +1,5 @@
 // The annual survey, and how it reads.
-import ./families { Event, Hardship, News }
+import ./families { Cause, Event, Hardship, News }
 import ./plot { Plot }
 import ./prose { dollars, paragraph, plot_list }
 import ./weather { Weather }
@@ -73,8 +73,9 @@ fn Survey.squirrel_section(self) -> Text {
 
 fn describe(event: Event) -> Text {
   match event {
-    :stranded(cause) => "STRANDED by {cause.name}, with no round trip to food. "
-      + "They'll starve next year without one, or a den with food to escape to."
+    :stranded(cause, 1) =>
+      "{stranding(cause)} Even with food, they'll DIE OUT next year without a litter."
+    :stranded(cause, _) => stranding(cause)
     :escaped(some(cause), to) => "stranded by {cause.name}, but escaped to {to}."
     :escaped(none, to) => "stranded since last year, but escaped to {to}."
     :starved => "stranded for a second year, and STARVED."
@@ -86,6 +87,11 @@ fn describe(event: Event) -> Text {
     :died_out(hardship) => "DIED OUT, with no heirs: {explain(hardship)}."
     :settled(parent) => "a new family, from {parent.name()}'s litter."
   }
+}
+
+fn stranding(cause: Cause) -> Text {
+  "STRANDED by {cause.name}, with no round trip to food. "
+    + "They'll starve next year without one, or a den with food to escape to."
 }
 
 fn explain(hardship: Hardship) -> Text {

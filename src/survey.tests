@@ -14,14 +14,15 @@ test "the survey shows the year's money, weather and families" {
     dens_blown_down: plots("H2"),
     new_hollows: plots("M7"),
     news: [
-      news(0, "B2", :stranded(:windfall)),
+      news(0, "B2", :stranded(:windfall, 2)),
+      news(4, "B7", :stranded(:cutting, 1)),
       news(1, "E5", :escaped(:cutting, at("K1"))),
       news(1, "K1", :litter(3)),
       news(2, "A9", :no_litter(:no_mate(:cutting), 1)),
       news(3, "K4", :no_litter(:too_few_willows, 2)),
       news(20, "N1", :settled(Family { number: 1 })),
     ],
-    family_count: 5,
+    family_count: 6,
   }
 
   expect survey.report() == """
@@ -32,9 +33,12 @@ test "the survey shows the year's money, weather and families" {
     Wood:     A year of gales. Blown down: C4 H2.
               The empty den at H2 fell with its tree.
               Woodpeckers have left a new hollow at M7.
-    Wildlife: 1 litter, 3 kits. The wood now has 5 families.
+    Wildlife: 1 litter, 3 kits. The wood now has 6 families.
       B2 Pip       STRANDED by windfall, with no round trip to food. They'll starve
                    next year without one, or a den with food to escape to.
+      B7 Tuuli     STRANDED by cutting, with no round trip to food. They'll starve
+                   next year without one, or a den with food to escape to. Even
+                   with food, they'll DIE OUT next year without a litter.
       E5 Moss      stranded by cutting, but escaped to K1.
       K1 Moss      a litter of 3.
       A9 Juno      no litter: STRANDED from all mates by cutting. They'll DIE OUT

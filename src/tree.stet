@@ -19,8 +19,11 @@ pub data Tree { species: Species, height: Height, den: Den? = none }
 pub type DenKind = hollow | box
 pub data Den { kind: DenKind, family: Family? = none }
 
+pub const max_barren_years = 4  // A family dies out after this many years in a row with no litter.
+pub type BarrenYears = Int where 0 <= it < max_barren_years
+
 // Families are numbered in the order that they came to the wood.
-pub data Family { number: Size, is_stranded: Bool = false, barren_years: Size = 0 }
+pub data Family { number: Size, is_stranded: Bool = false, barren_years: BarrenYears = 0 }
 
 const family_names: List<Text> = [
   "Pip", "Moss", "Juno", "Fern", "Tuuli", "Clover", "Sisu", "Wren", "Nutmeg", "Lumi", "Bramble",
