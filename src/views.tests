@@ -29,3 +29,12 @@ test "a route shows each way separately" {
     == "There: A1 -10m-> B1 -20m-> D1\nBack:  no way from D1 to A1"
   expect route(wood, at("A1"), at("C1")) == "There's no tree at C1."
 }
+
+test "a look gives the risk from the coming wind, which finds the tree a year taller" {
+  expect look(drawn("*14"), at("A1"), 100).contains(" 16% in a windy year")
+  expect look(drawn("Y8"), at("A1"), 100).contains(" 2% in a windy year")
+  expect look(drawn("^6"), at("A1"), 100).contains(" 0% in a windy year")
+
+  // Its neighbours will have grown enough to shelter it.
+  expect look(drawn("^8 ^20 ^8"), at("B1"), 100).contains(" 2% in a windy year")
+}
