@@ -1,4 +1,8 @@
+import random
 import ./drawings { at, drawn }
+import ./game { Game }
+import ./plot { all_plots }
+import ./tree { Species, Tree }
 
 test "a look at a den's tree shows its glides, food and mates" {
   expect look(drawn("*12 Y24@ ~ ^15o"), at("B1"), 100) == """
@@ -37,4 +41,40 @@ test "a look gives the risk from the coming wind, which finds the tree a year ta
 
   // Its neighbours will have grown enough to shelter it.
   expect look(drawn("^8 ^20 ^8"), at("B1"), 100).contains(" 2% in a windy year")
+}
+
+// Every species at every height, scattered so that some trees are sheltered and some aren't.
+fn mixed_wood(seed: u32) -> Wood {
+  var wood = Wood {}, places = all_plots(), rng = random.new(seed)
+  rng.shuffle(edit places)
+  for species in Species.all {
+    for height in 1..=species.full_height {
+      wood.trees[places[wood.trees.size]] = Tree { species, height }
+    }
+  }
+
+  wood
+}
+
+fn risk_shown(wood: Wood, plot: Plot) -> F64 {
+  percent = look(wood, plot, 100).cut('%').0.words().last() else panic("a look has words")
+  (percent.to_float() else panic("a look gives a risk")) / 100.0
+}
+
+test "each tree blows down as often as a look at it said that it would" {
+  set_time_limit(120s)
+  wood = mixed_wood(each(1, 2))
+  var falls = Map<Plot, Int>(), windy_years = 0
+  for seed in 0..3000 {
+    var game = Game.in_wood(wood, random.new(u32(seed)))
+    survey = game.end_year()
+    windy_years += survey.weather.force  // A year of gales counts twice.
+    for plot in survey.blown_down { falls.increment(plot) }
+  }
+
+  // This allows four standard deviations, which is nothing for a tree that's said to be safe.
+  for plot, _ in wood.trees {
+    expected = F64(windy_years) * risk_shown(wood, plot)
+    expect (F64(falls.get(plot) else 0) - expected).abs() <= 4.0 * expected.sqrt()
+  }
 }
