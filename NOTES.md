@@ -25,6 +25,7 @@ The game's `rules` command gives the prices, the growth rates and the needs of a
 - A year ends in this order: growth, windfall, new hollows, escapes, litters, and kits settling.
 - A family that stays stranded from food doesn't try to breed, so the survey leaves out its mates.
 - The warning before a cut is about the wood as it stands, without the coming growth or wind.
+- The risk of windfall that `look` gives is for the end of this year, when the trees have grown.
 - Windfall is blamed if the family would have had its round trip without this year's wind, in the
   den that it would then have had. Otherwise cutting is, if it took the family's food or mate.
 - A family that escapes and leaves its last mate behind is stranded from mates too, unless it was

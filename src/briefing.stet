@@ -45,9 +45,9 @@ const timber = """
   """
 
 const wind = """
-  It takes tall trees, old ones (at their full height), and those with fewer than two grown
-  neighbours. Old willows go soonest, so keep planting them. Gales double the risk. Saplings and
-  families' trees are safe.
+  It comes after the year's growth. It takes tall trees, old ones (at their full height), and those
+  with fewer than two grown neighbours. Old willows go soonest, so keep planting them. Gales double
+  the risk. Families' trees are safe, and so are any that are still under {grown_height} m.
   """
 
 const planting = """

@@ -5,7 +5,7 @@ import ./map
 import ./plot { Plot }
 import ./prose { dollars, paragraph, plot_list }
 import ./routes { can_reach, find_route }
-import ./weather { wind_risk }
+import ./weather { coming_wind_risk }
 import ./wood { Wood }
 
 // Names a den, as in "Pip's hollow at C4" or "the empty box at H2".
@@ -34,7 +34,7 @@ pub fn look(wood: Wood, plot: Plot, market: Market) -> Text {
   launches = others.filter(other => wood.can_glide(other, plot))
   var lines: List<Text> = [
     "{plot}: {tree.species.name}, {tree.height} m, worth {dollars(price(tree.height, market))}.",
-    "  windfall:    {wind_risk(wood, plot)}% in a windy year",
+    "  windfall:    {coming_wind_risk(wood, plot)}% in a windy year",
     paragraph("  glides to:   ", plot_list(landings)),
     paragraph("  glides from: ", plot_list(launches)),
   ]

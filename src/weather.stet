@@ -45,9 +45,12 @@ pub fn dig_hollows(edit wood: Wood, edit rng: Rng) -> List<Plot> {
   dug
 }
 
+// Returns the tree's risk at the end of this year. The wind comes after the year's growth.
+pub fn coming_wind_risk(wood: Wood, plot: Plot) -> Size { wind_risk(grown(wood), plot) }
+
 // Returns the chance, in percent, that the tree comes down in a windy year. Families choose sound
 // trees, so that bad luck alone never takes one without a warning.
-pub fn wind_risk(wood: Wood, plot: Plot) -> Size {
+fn wind_risk(wood: Wood, plot: Plot) -> Size {
   tree = wood.trees[plot]
   if not tree.is_grown() or tree.family() is not none { return 0 }
   risk = tree.height / 10 + if tree.is_old() { tree.species.frailty } else { 0 }
