@@ -14,6 +14,13 @@ test "a line that can't be read gets advice" {
   expect parse("fly") fails Misread { advice: "\"fly\" isn't a command. Type help for the list." }
 }
 
+test "a command that takes no more words says so" {
+  verb = each("help", "?", "rules", "quit", "yes", "y", "no", "n")
+  expect parse("{verb} please") fails Misread {
+    advice: "\"{verb}\" only works on a line by itself.",
+  }
+}
+
 test "control characters aren't echoed" {
   expect parse("\u{1b}[2J") fails Misread {
     advice: "\"\u{fffd}[2j\" isn't a command. Type help for the list.",
