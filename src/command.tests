@@ -1,4 +1,5 @@
 import ./drawings { at }
+import ./prose { plot_list }
 
 test "case, commas and extra spaces don't matter" {
   expect parse("  ROUTE c4,H2 ") == :route(at("C4"), at("H2"))
@@ -31,5 +32,31 @@ test "only yes and y read as a yes" {
   expect parse(each("yes", "y", "YES", " Y ", "yes,")) == :yes
   expect parse(each("ye", "yep", "yess", "yes no", "no yes", "y n", "ok", "", ",")) fails Misread {
     ..,
+  }
+}
+
+fn typed(command: Command) -> Text {
+  match command {
+    :look(plot) => "look {plot}"
+    :reach(plot) => "reach {plot}"
+    :route(from, to) => "route {from} {to}"
+    :mark(plots) => "mark {plot_list(plots)}"
+    :unmark(plots) => "unmark {plot_list(plots)}"
+    :unmark_all => "unmark all"
+    :plant(species, plots) => "plant {species.name} {plot_list(plots)}"
+    :box(plot) => "box {plot}"
+    :map | :dens | :cut | :yes | :no | :next | :rules | :help | :quit =>
+      "{command}".trim_prefix(":")
+  }
+}
+
+test "every command reads back, and is never denied for the words that follow it" (
+  command: Command,
+  extra: Text,
+) {
+  is_empty = command is :mark([]) | :unmark([]) | :plant(_, [])
+  expect is_empty or parse(typed(command)) == command
+  _ = parse("{typed(command)} {extra}") catch misread {
+    expect not misread.advice.contains("isn't a command")
   }
 }
