@@ -85,8 +85,12 @@ fn parse_plot(name: Str) -> Plot {
   Plot.parse(name) else fail Misread { advice: "{quoted(name)} isn't a plot from A1 to N9." }
 }
 
-// If the verb is a command, then the words after it were wrong, so this shows its line of the help.
+// If the verb is a command, then the words after it were wrong, so this says how it's used.
 fn advice_for(verb: Str) -> Text {
+  if verb is "yes" | "y" | "no" | "n" | "rules" | "help" | "?" | "quit" {
+    return "{quoted(verb)} only works on a line by itself."
+  }
+
   if help.lines().first_where(line => line.words().first() == verb) is some(line) {
     return "Try it like this: {line.cut_text("  ").0}"
   }
