@@ -137,6 +137,17 @@ test "the opening and the rules fit a terminal" {
   expect text.lines().all(line => line.size < 80)
 }
 
+test "a rich forester's heading fits a terminal" {
+  var session = session_in("^32 ^32 ^32 ^32 ^32\n".repeat(3))
+  for row in 1..=3 {
+    _ = session.respond("mark a{row} b{row} c{row} d{row} e{row}")
+  }
+
+  _ = session.respond("cut")
+  expect session.respond("yes").ends_with("you have $10,225.")
+  expect session.respond("map").lines().all(line => line.size < 80)
+}
+
 table Verb | text: Str {
   mark     | "mark"
   unmark   | "unmark"
