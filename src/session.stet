@@ -6,7 +6,7 @@ import ./ending { ending, farewell, goal_families, last_year, thriving_families 
 import ./game { Game, Refusal, living_cost }
 import ./map
 import ./plot { Plot }
-import ./prose { dollars }
+import ./prose { dollars, paragraph }
 import ./tree { Species }
 import ./views
 import ./wood { Wood, keeps_trees }
@@ -164,9 +164,10 @@ fn Session.map(self) -> Text { "{@heading()}\n{@drawing()}\n{map.legend}" }
 fn Session.heading(self) -> Text {
   thriving = thriving_families(@game.wood)
   money = "You have {dollars(@game.cash())}, and need {dollars(living_cost)} to live."
+  market = "The mill pays {@game.market}% of its usual prices."
   """
     Year {@game.year} of {last_year}. Thriving families: {thriving}, for a goal of {goal_families}.
-    {money} The mill pays {@game.market}% of its usual prices.
+    {paragraph("", "{money} {market}")}
     """
 }
 
