@@ -116,6 +116,43 @@ fn audit_losses(report: Str, last_report: Str, start: Model, now: Model) {
   }
 }
 
+// Checks each family's litter, or else how long it has left, and where each kit settles.
+fn audit_breeding(report: Str, spring: Model, now: Model) {
+  var mothers = List<Plot>(), taken = List<Plot>(), kits = 0
+  for den in spring.homes.keys().sorted_by(home => spring.homes[home].number) {
+    family = spring.homes[den]
+    said = said_of(family, report)
+    expect said.contains("a litter of") == spring.has_litter(den)
+    barren_years = if spring.has_litter(den) {
+      mothers.push(den)
+      kits += [2, 3, 4].first_where(size => said.ends_with("a litter of {size}."))
+        else panic("{said}")
+      0
+    } else if spring.fed.has(den) {
+      family.barren_years + 1
+    } else {
+      Int(family.barren_years)
+    }
+
+    expect said.contains("DIE OUT next year") == (barren_years == 3)
+    expect said.contains("DIED OUT") == (barren_years == 4)
+    if barren_years < 4 {
+      expect now.homes[den].barren_years == barren_years
+      taken.push(den)
+    }
+  }
+
+  for mother in mothers {
+    den = spring.free_den(mother, taken) else continue
+    expect said_of(now.homes[den], report)
+      == "a new family, from {spring.homes[mother].name()}'s litter."
+    taken.push(den)
+  }
+
+  expect now.homes.keys().sorted() == taken.sorted()
+  expect report.contains("Wildlife: {mothers.size.with_noun("litter")}, {kits} kits.")
+}
+
 // Checks that the report has each stranding, with its family, den and cause, and has no others.
 fn audit_strandings(report: Str, year: Year) {
   entries = entries_of(report)
@@ -164,6 +201,7 @@ fn audit_year_end(edit game: Game, new_year: Wood, last_report: Str) -> Survey {
     }
   }
 
+  audit_breeding(report, year.spring, now)
   audit_losses(report, last_report, year.start, now)
   survivors = family_numbers(game.wood)
   expect Set.of(survivors).size == survivors.size
@@ -185,6 +223,10 @@ fn audit_game(seed: u32) -> List<News> {
     all_news.extend(survey.news)
   }
 
+  // A kit never takes the name of a family that came before it, even one that has gone.
+  numbers = family_numbers(Game.new(seed).wood)
+    + all_news.filter(item => item.event is :settled(_)).map(item => Int(item.family.number))
+  expect Set.of(numbers).size == numbers.size
   all_news
 }
 
@@ -197,6 +239,8 @@ test "every warning and every survey agrees with the model" {
   expect news.any(item => item.event is :stranded(:windfall, _))
   expect news.any(item => item.event is :escaped(_, _))
   expect news.any(item => item.event == :starved)
+  expect news.any(item => item.event is :settled(_))
+  expect news.any(item => item.event is :no_litter(:too_few_willows, _))
   expect news.any(item => item.event is :died_out(_))
   expect news.any(item => item.event is :no_litter(:no_mate(some(:cutting)), _))
   expect news.any(item => item.event is :no_litter(:no_mate(some(:windfall)), _))

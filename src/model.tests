@@ -1,5 +1,5 @@
 // A slow model of the spec's rules. It calls none of the game's code for distances, glides, routes,
-// escapes or blame.
+// escapes, litters or blame.
 import ./plot { Plot }
 import ./tree { Family }
 import ./wood { Wood }
@@ -10,6 +10,7 @@ pub type Model {
   pub readonly fed: Set<Plot> = Set(),
   pub readonly homes: Map<Plot, Family> = Map(),
   dens: List<Plot> = [],
+  willows: List<Plot>,
 }
 
 pub fn Model.new(wood: Wood) -> Model {
@@ -26,8 +27,8 @@ pub fn Model.new(wood: Wood) -> Model {
     }
   }
 
-  var model = Model { plots, reaches }
   willows = wood.trees.filter((_, tree) => tree.species == :willow and tree.height >= 10).keys()
+  var model = Model { plots, reaches, willows }
   for plot, tree in wood.trees {
     den = tree.den else continue
     model.dens.push(plot)
@@ -51,13 +52,27 @@ pub fn Model.after_escapes(self, new_year: Model) -> Model {
   var model = copy self
   for den in @homes.keys().sorted_by(home => @homes[home].number) {
     if @fed.has(den) { continue }
-    refuges = @dens.filter(to => not model.homes.has(to) and @fed.has(to) and @has_route(den, to))
-    refuge = refuges.min_by(to => (metres(den, to).ceil(), to))
+    refuge = model.free_den(den, taken: model.homes.keys())
     if refuge is some(to) { model.homes[to] = @homes[den] }
     if refuge is not none or not new_year.fed.has(den) { _ = model.homes.swap_remove(den) }
   }
 
   model
+}
+
+// Families that can visit each other share their willows, two to a litter and the oldest first.
+pub fn Model.has_litter(self, den: Plot) -> Bool {
+  elders = @homes.count(
+    (other, family) => family.number < @homes[den].number and @has_round_trip(den, other)
+  )
+  @has_mate(den) and @willows.count(willow => @has_round_trip(den, willow)) >= 2 * (elders + 1)
+}
+
+// Returns the nearest den that has food, can be reached and isn't taken.
+pub fn Model.free_den(self, from: Plot, taken: [Plot]) -> Plot? {
+  @dens
+    .filter(to => not taken.has(to) and @fed.has(to) and @has_route(from, to))
+    .min_by(to => (metres(from, to).ceil(), to))
 }
 
 fn Model.has_round_trip(self, a: Plot, b: Plot) -> Bool { @has_route(a, b) and @has_route(b, a) }
