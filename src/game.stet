@@ -197,7 +197,7 @@ pub fn Game.hang_box(edit self, plot: Plot) {
 
 // The marks have to be dealt with first, or a family could move into a marked tree.
 pub fn Game.end_year(edit self) -> Survey {
-  require @marked.is_empty()
+  proved require @marked.is_empty()
   claim result.year == old @year and @year == result.year + 1
 
   // The survey has the year's books, and the next year's open with what's left.

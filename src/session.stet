@@ -12,6 +12,7 @@ import ./views
 import ./wood { Wood, keeps_trees }
 
 pub type Session { game: Game, pub readonly state: State = :playing }
+  claim if @state == :confirming_ruin { @game.marked.is_empty() }
 
 // A question can only be answered by the line that comes right after it.
 pub type State = playing | confirming_cut | confirming_ruin | over
@@ -23,6 +24,9 @@ pub fn Session.opening(self) -> Text { "{briefing.introduction}\n\n{@map()}\n\n{
 pub fn Session.respond(edit self, line: Str) -> Text {
   claim if old @state != :confirming_cut { Game.fell_marked never called }
   claim before Game.fell_marked(_) { command.parse returned :yes }
+
+  // A cut of marked trees brings the question, and then the game waits for its answer.
+  claim (@state == :confirming_cut) == (command.parse returned :cut and not @game.marked.is_empty())
   claim if @state == :confirming_cut { result.ends_with(cut_notice.question(@game)) }
 
   // A yes to the question fells just the marked trees, and pays what they're worth.
@@ -42,6 +46,12 @@ pub fn Session.respond(edit self, line: Str) -> Text {
       and @game.year == (old @game).year
       and @game.balance() != (old @game).balance() {
     any plot: Plot { has_gained((old @game).wood, @game.wood, plot) }
+  }
+
+  // A year only ends at a next with enough to live on, or at a yes to ending it without.
+  claim if @game.year != (old @game).year {
+    (command.parse returned :next and (old @game).balance() >= living_cost)
+      or (old @state == :confirming_ruin and command.is_yes(line))
   }
 
   // A year never ends without its survey being shown.
@@ -70,6 +80,8 @@ table called_off(asked: State) -> Str {
 }
 
 fn Session.obey(edit self, order: Command) -> Text {
+  proved require @state == :playing
+
   match order {
     :map => @map()
     :dens => views.dens(@game.wood)
@@ -153,6 +165,8 @@ fn Session.ask_to_end_year(edit self) -> Text {
 }
 
 fn Session.end_year(edit self) -> Text {
+  proved require @game.marked.is_empty()
+
   report = @game.end_year().report()
   how = ending(@game) else return "{report}\n\n{@map()}"
   @state = :over
