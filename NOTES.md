@@ -5,8 +5,13 @@
   a 20 m tree reaches 20 m. Real squirrels do about twice that.
 - **What does it mean to "isolate" a den?** Taken widely: the den loses its last round trip to food,
   or its last round trip to another family, or its own tree. Empty dens are named too.
+- **Can a cut isolate a den that's already stranded?** Taken as no, since it has no round trip to
+  lose. So the game can say "No den would be isolated" of a cut that takes a stranded family's one-way
+  route to a refuge, or the sapling that would have fed it, and the family then starves. The
+  alternative is to name that den too.
 - **Can windfall strand a family from a mate that it didn't have yet?** Taken as yes, if this year's
-  growth or another family's escape would have brought it one, but for the wind.
+  growth or another family's escape would have brought it one, but for the wind. The alternative is
+  to say only that it has no round trip to a mate.
 - **How does a game end?** The spec doesn't say. README.md gives the goal that was chosen.
 
 ## Rules that must always hold
