@@ -131,15 +131,14 @@ test "a family that's stranded in its last barren year is warned of dying out to
   expect warning.contains("DIE OUT")
 }
 
-// This is an open question in NOTES.md.
-test "a den that's already stranded isn't named when a cut takes its way of escape" {
+test "a den that's already stranded is named when a cut takes its way of escape" {
   var session = session_in("*10 ^20@ . ^10 ^10 *10\n.\n.\n.\n^32 ^32")
   for line in ["mark a1 a5 b5", "cut", "yes", "next", "box e1"] { _ = session.respond(line) }
   var spared = copy session
   expect spared.respond("next").contains("but escaped to E1.")
 
   _ = session.respond("mark d1")
-  expect session.respond("cut").contains("No den would be isolated.")
+  expect session.respond("cut").contains("  Pip's hollow at B1: would starve this year\n")
   _ = session.respond("yes")
   expect session.respond("next").contains("STARVED")
 }

@@ -1,0 +1,96 @@
+// Cuts in real woodlots, the year after a family was stranded.
+import ./session { Session }
+
+// Fells `first_cut` in the first year, and then types `lines` in the second.
+fn second_year(seed: u32, first_cut: Str, lines: [Str]) -> Session {
+  var session = Session.new(seed)
+  for line in ["mark {first_cut}", "cut", "yes", "next"] { _ = session.respond(line) }
+  for line in lines { _ = session.respond(line) }
+  session
+}
+
+test "a cut that takes the way to a refuge names the family" {
+  var session = second_year(71, "k9", ["box k6", "mark n7"])
+  expect session.respond("cut") == """
+    Felling 1 tree pays $77: N7
+    WARNING: this would isolate 1 den.
+      Fern's hollow at N9: would starve this year
+    Cut? (yes/no)
+    """
+}
+
+test "a cut that takes the refuge names the family, and the refuge too" {
+  var session = second_year(62, "b5", ["box d2", "mark d2"])
+  expect session.respond("cut") == """
+    Felling 1 tree pays $160: D2
+    WARNING: this would isolate 2 dens.
+      Moss's hollow at A4: would starve this year
+      the empty box at D2: felled with its tree
+    Cut? (yes/no)
+    """
+}
+
+test "a cut names a family that the year's growth would have saved, and it does starve" {
+  var session = second_year(362, "a6 c6", ["box e4"]), spared = copy session
+  _ = session.respond("mark d2")
+  expect session.respond("cut") == """
+    Felling 1 tree pays $480: D2
+    WARNING: this would isolate 1 den.
+      Juno's hollow at C8: would starve this year
+    Cut? (yes/no)
+    """
+
+  _ = session.respond("yes")
+  expect session.respond("next").contains("C8 Juno      stranded for a second year, and STARVED.")
+  _ = spared.respond("next")
+  expect spared.respond("yes").contains("C8 Juno      a litter of")
+}
+
+test "a family that would starve and lose its mate has one line" {
+  var session = second_year(152, "k7 n7", ["mark m5"])
+  expect session.respond("cut") == """
+    Felling 1 tree pays $265: M5
+    WARNING: this would isolate 2 dens.
+      Juno's hollow at K8: no round trip to a mate, and would starve this year
+      Moss's hollow at N1: no round trip to a mate
+    Cut? (yes/no)
+    """
+}
+
+test "a family that would starve comes in the usual order" {
+  var session = second_year(132, "g7", ["box a2", "mark d8"])
+  expect session.respond("cut") == """
+    Felling 1 tree pays $29: D8
+    WARNING: this would isolate 3 dens.
+      Pip's hollow at D9: no round trip to food or to a mate
+      Moss's hollow at E1: no round trip to a mate
+      Fern's hollow at M7: would starve this year
+    Cut? (yes/no)
+    """
+}
+
+test "one cut can starve two families, and leave the others with less" {
+  var session = second_year(35, "d4 e1", ["mark f3"])
+  expect session.respond("cut") == """
+    Felling 1 tree pays $707: F3
+    WARNING: this would isolate 2 dens.
+      Pip's hollow at C1: would starve this year
+      Moss's hollow at D5: would starve this year
+    Some families would have less within reach.
+      Fern's hollow at I1: keeps 5 of 7 willows, 1 of 1 mate
+      Juno's hollow at I7: keeps 5 of 7 willows, 1 of 1 mate
+    Cut? (yes/no)
+    """
+
+  expect session.respond("no") == "Nothing was cut, and the marks stay."
+}
+
+test "a stranded family isn't named for a cut that makes no difference to it" {
+  var session = second_year(71, "k9", ["mark n7"])
+  expect session.respond("cut")
+    == "Felling 1 tree pays $77: N7\nNo den would be isolated.\nCut? (yes/no)"
+
+  session = second_year(82, "d4", ["mark a1"])
+  expect session.respond("cut")
+    == "Felling 1 tree pays $268: A1\nNo den would be isolated.\nCut? (yes/no)"
+}
