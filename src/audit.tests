@@ -13,28 +13,58 @@ import ./weather
 import ./wood { Wood }
 
 // Marks a few trees at random and fells them, checking the question that comes between.
-fn audit_cut(edit game: Game, max_trees: Size, edit rng: Rng) {
+fn audit_cut(edit game: Game, new_year: Wood, max_trees: Size, edit rng: Rng) {
   for plot in rng.sample(game.wood.trees.keys(), rng.between(1, max_trees)) {
     game.mark(plot) catch _ {}
   }
 
+  _ = audit_felling(edit game, new_year)
+}
+
+// Fells the marked trees, and returns the question that came first.
+fn audit_felling(edit game: Game, new_year: Wood) -> Text {
   question = cut_notice.question(game)
-  dens = game.wood.dens()
-  before = Model(game.wood)
+  standing = copy game.wood
   cash = game.cash()
   worth =
     game.marked.keys().sum(plot => Int(game.wood.trees[plot].height).pow(3) * game.market / 5000)
   game.fell_marked()
-  after = Model(game.wood)
 
   expect question.contains(" pays ${worth.with_commas()}:") and game.cash() == cash + worth
-  for den in dens {
-    is_isolated = not game.wood.trees.has(den)
-      or (before.fed.has(den) and not after.fed.has(den))
-      or (before.has_mate(den) and not after.has_mate(den))
-    is_named = question.contains("at {den}: no round trip") or question.contains("at {den}: felled")
-    expect is_named == is_isolated
+  warnings = expected_warnings(standing, game.wood, Model(new_year))
+  heading = if warnings.is_empty() {
+    "No den would be isolated."
+  } else {
+    "WARNING: this would isolate {warnings.size.with_noun("den")}."
   }
+
+  // The warnings follow their heading in order, and no other line speaks of those dens.
+  lines = question.lines()
+  top = lines.find(heading) else panic("{question} lacks {heading}")
+  for i, (den, loss) in warnings {
+    expect lines[top + 1 + i].ends_with(" at {den}: {loss}") and question.count(" at {den}:") == 1
+  }
+
+  expect lines[top + 1 + warnings.size] is "Some families would have less within reach."
+    | "Cut? (yes/no)"
+  question
+}
+
+// Returns each den that the question should name, and what it should say of it.
+fn expected_warnings(standing: Wood, felled: Wood, start: Model) -> List<(Plot, Text)> {
+  before = Model(standing)
+  after = Model(felled)
+  starving = Model(weather.grown(felled)).starving(start)
+  starving_anyway = Model(weather.grown(standing)).starving(start)
+  standing.dens().filter_map(den => {
+    if not felled.trees.has(den) { return (den, "felled with its tree") }
+    var needs = List<Text>(), losses = List<Text>()
+    if before.fed.has(den) and not after.fed.has(den) { needs.push("to food") }
+    if before.has_mate(den) and not after.has_mate(den) { needs.push("to a mate") }
+    if not needs.is_empty() { losses.push("no round trip {needs.join(" or ")}") }
+    if starving.has(den) and not starving_anyway.has(den) { losses.push("would starve this year") }
+    if losses.is_empty() { none } else { (den, losses.join(", and ")) }
+  })
 }
 
 // The model's account of a year. The calm woods are as they'd be if no tree had blown down, and
@@ -216,7 +246,7 @@ fn audit_game(seed: u32) -> List<News> {
   var game = Game.new(seed), rng = random.new(seed), last_report = "", all_news = List<News>()
   while ending(game) is none {
     new_year = copy game.wood
-    if rng.chance(0.4) { audit_cut(edit game, 5, edit rng) }
+    if rng.chance(0.4) { audit_cut(edit game, new_year, 5, edit rng) }
     Forester.all[Int(seed) % Forester.all.size].work(edit game)
     survey = audit_year_end(edit game, new_year, last_report)
     last_report = survey.report()
@@ -279,7 +309,7 @@ fn audit_fragile_wood(seed: u32) -> List<List<News>> {
   var game = Game.in_wood(fragile_wood(edit rng), random.new(~seed))
   for _ in 0..5 {
     new_year = copy game.wood
-    if rng.chance(0.6) { audit_cut(edit game, 3, edit rng) }
+    if rng.chance(0.6) { audit_cut(edit game, new_year, 3, edit rng) }
     survey = audit_year_end(edit game, new_year, last_report)
     last_report = survey.report()
     years.push(survey.news)
@@ -311,3 +341,59 @@ test "surveys agree with the model in woods where families often have to escape"
 }
 
 test "surveys agree with the model in any such wood" (seed: u32) { _ = audit_fragile_wood(seed) }
+
+// Ends the year, and returns the dens whose families starved, unless wind or woodpeckers had a say.
+fn starved_in_quiet_year(take game: Game) -> List<Plot>? {
+  survey = game.end_year()
+  if not survey.blown_down.is_empty() or not survey.new_hollows.is_empty() { return none }
+  survey.news.filter(item => item.event == :starved).map(item => item.den)
+}
+
+// Strands some families, hangs a box, and then tries the cut of each tree, ending the year both
+// with it and without it. Returns the questions.
+fn audit_cuts_after_stranding(seed: u32) -> List<Text> {
+  var rng = random.new(seed), questions = List<Text>()
+  var game = Game.in_wood(fragile_wood(edit rng), random.new(~seed))
+  for plot in game.wood.trees.keys() {
+    if game.wood.trees[plot].bears_food() and rng.chance(0.6) { game.mark(plot) }
+  }
+
+  game.fell_marked()
+  if not game.end_year().news.any(item => item.event is :stranded(_, _)) { return [] }
+  new_year = copy game.wood
+  for plot in rng.sample(game.wood.trees.keys(), 4) {
+    game.hang_box(plot) catch _ {}
+  }
+
+  starved_anyway = starved_in_quiet_year(game) else return []
+  for plot in game.wood.trees.keys() {
+    var cut = copy game
+    cut.mark(plot) catch _ { continue }
+    question = audit_felling(edit cut, new_year)
+    starved = starved_in_quiet_year(cut) else continue
+    for den in game.wood.homes() {
+      is_warned = question.lines()
+        .any(line => line.contains(" at {den}: ") and line.ends_with("would starve this year"))
+      expect is_warned == (starved.has(den) and not starved_anyway.has(den))
+    }
+
+    questions.push(question)
+  }
+
+  questions
+}
+
+test "the question names just the families that really starve of the cut" {
+  set_time_limit(120s)
+  questions =
+    List.filled_by(2000, seed => audit_cuts_after_stranding(u32(seed))).flat_map(items => items)
+
+  // The cuts have to be harmful enough for that to mean something.
+  expect questions.any(text => text.contains(": would starve this year"))
+  expect questions.any(text => text.contains(", and would starve this year"))
+  expect questions.any(text => text.count("would starve") > 1)
+}
+
+test "the question names just those families in any such wood" (seed: u32) {
+  _ = audit_cuts_after_stranding(seed)
+}

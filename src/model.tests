@@ -60,6 +60,12 @@ pub fn Model.after_escapes(self, new_year: Model) -> Model {
   model
 }
 
+// Returns the dens of the families that are gone once the escapes are over.
+pub fn Model.starving(self, new_year: Model) -> List<Plot> {
+  spring = @after_escapes(new_year)
+  @homes.keys().filter(den => spring.home_of(@homes[den]) is none)
+}
+
 // Families that can visit each other share their willows, two to a litter and the oldest first.
 pub fn Model.has_litter(self, den: Plot) -> Bool {
   elders = @homes.count(
