@@ -1,18 +1,7 @@
 # Notes
 
 ## Open questions about the spec
-- **How far does a height "cover"?** Taken literally: one metre across for each metre of height, so
-  a 20 m tree reaches 20 m. Real squirrels do about twice that.
-- **What does it mean to "isolate" a den?** Taken widely: the den loses its last round trip to food,
-  or its last round trip to another family, or its own tree. Empty dens are named too.
-- **Can a cut isolate a den that's already stranded?** Taken as no, since it has no round trip to
-  lose. So the game can say "No den would be isolated" of a cut that takes a stranded family's one-way
-  route to a refuge, or the sapling that would have fed it, and the family then starves. The
-  alternative is to name that den too.
-- **Can windfall strand a family from a mate that it didn't have yet?** Taken as yes, if this year's
-  growth or another family's escape would have brought it one, but for the wind. The alternative is
-  to say only that it has no round trip to a mate.
-- **How does a game end?** The spec doesn't say. README.md gives the goal that was chosen.
+None.
 
 ## Rules that must always hold
 1. A squirrel never glides further than the tree that it leaves is tall, and can always glide that
@@ -24,15 +13,28 @@
 5. The survey names every stranded family, and blames cutting or windfall truthfully. No family
    starves or dies out unless the survey before warned of that very end.
 6. The books balance: I'm paid what I was quoted, and never charged for something that was refused.
+7. If I confirm a cut and end the year at once, and no tree blows down and no hollow is dug, then
+   every family that starves either was named with "would starve this year" or would have starved
+   without the cut. And every family that was named in that way does starve.
+8. Asking changes nothing. The same seed and moves give the same years, however many cuts I call off.
 
 ## Other rules that a player would notice
 The game's `rules` command gives the prices, the growth rates and the needs of a litter.
+- A metre of height covers a metre of distance, so a 20 m tree reaches 20 m.
+- A cut isolates a den, lived in or not, if it takes the den's tree, or its last round trip to food or
+  to another family. That's about the wood as it stands, without the coming growth or wind.
+- A cut also isolates a den if its family would starve this year with the marked trees felled, and
+  wouldn't with them standing. Both are judged as if the year ended at once: the trees grow, none
+  blows down, no hollow is dug, and families escape as usual, the older ones first.
+- An isolated den has one line, which gives any round trip that it loses and then "would starve this
+  year". It's left out of the families that "would have less within reach".
+- The goal is $700 a year for 20 years, and 7 thriving families.
 - A year ends in this order: growth, windfall, new hollows, escapes, litters, and kits settling.
 - A family that stays stranded from food doesn't try to breed, so the survey leaves out its mates.
-- The warning before a cut is about the wood as it stands, without the coming growth or wind.
 - The risk of windfall that `look` gives is for the end of this year, when the trees have grown.
 - Windfall is blamed if the family would have had its round trip without this year's wind, in the
-  den that it would then have had. Otherwise cutting is, if it took the family's food or mate.
+  den that it would then have had. That includes a mate that it would only have gained this year.
+  Otherwise cutting is, if it took the family's food or mate.
 - A family that escapes and leaves its last mate behind is stranded from mates too, unless it was
   already stranded from food a year ago and nothing this year is to blame.
 - Only the height of the launch matters. A squirrel can land on a sapling, but can't leave it.

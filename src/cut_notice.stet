@@ -1,5 +1,5 @@
 // What the player is told before a cut is confirmed.
-import ./cutting { is_isolated, isolated_dens, loses }
+import ./cutting { cut_off_dens, is_cut_off, loses }
 import ./game { Game }
 import ./habitat { is_met, sources }
 import ./plot { Plot }
@@ -8,18 +8,30 @@ import ./views { den_title }
 
 pub fn question(game: Game) -> Text {
   claim every den: Plot {
-    if is_isolated(game.wood, game.marked, den) { result.contains(warning_for(game, den)) }
+    if is_isolated(game, den) { result.contains(warning_for(game, den)) }
   }
 
   trees = game.marked.size.with_noun("tree")
   offer = "Felling {trees} pays {dollars(game.quote())}: {plot_list(game.marked.keys().sorted())}"
-  dens = isolated_dens(game.wood, game.marked)
-  lines = warnings(game, dens) + lesser_losses(game, dens)
+  cut_off = cut_off_dens(game.wood, game.marked)
+  starving = game.starved_by_cut()
+  dens = game.wood.dens().filter(den => cut_off.has(den) or starving.has(den))
+  lines = warnings(game, dens, starving) + lesser_losses(game, dens)
   "{paragraph("", offer)}\n{lines.join("\n")}\nCut? (yes/no)"
 }
 
+spec fn is_isolated(game: Game, den: Plot) -> Bool {
+  is_cut_off(game.wood, game.marked, den) or game.starved_by_cut().has(den)
+}
+
 // Where the den is, and what it would lose.
-pub spec fn warning_for(game: Game, den: Plot) -> [u8] { " at {den}: " + loss_of(game, den) }
+pub spec fn warning_for(game: Game, den: Plot) -> [u8] { " at {den}: " + harm_to(game, den) }
+
+spec fn harm_to(game: Game, den: Plot) -> [u8] {
+  if not game.starved_by_cut().has(den) { return loss_of(game, den) }
+  if not is_cut_off(game.wood, game.marked, den) { return "would starve this year" }
+  loss_of(game, den) + ", and would starve this year"
+}
 
 spec fn loss_of(game: Game, den: Plot) -> [u8] {
   after = game.wood.without(game.marked)
@@ -30,8 +42,9 @@ spec fn loss_of(game: Game, den: Plot) -> [u8] {
   if keeps_food { "no round trip to a mate" } else { "no round trip to food or to a mate" }
 }
 
-fn warnings(game: Game, dens: [Plot]) -> List<Text> {
-  proved require every den in dens { is_isolated(game.wood, game.marked, den) }
+fn warnings(game: Game, dens: [Plot], starving: [Plot]) -> List<Text> {
+  proved require starving == game.starved_by_cut()
+  proved require every den in dens { is_isolated(game, den) }
 
   // Below the heading there's a line for each den, and no other line.
   claim result.size == 1 + dens.size
@@ -42,15 +55,29 @@ fn warnings(game: Game, dens: [Plot]) -> List<Text> {
 
   var lines: List<Text> = ["WARNING: this would isolate {dens.size.with_noun("den")}."]
   for den in dens {
-    lines.push("  {den_title(game.wood, den)}: {harm(game, den)}")
+    lines.push("  {den_title(game.wood, den)}: {harm(game, den, starving.has(den))}")
   }
 
   lines
 }
 
-fn harm(game: Game, den: Plot) -> Str {
-  proved require is_isolated(game.wood, game.marked, den)
-  claim result == loss_of(game, den)
+fn harm(game: Game, den: Plot, would_starve: Bool) -> Text {
+  proved require is_isolated(game, den) and would_starve == game.starved_by_cut().has(den)
+  claim result == harm_to(game, den)
+
+  match (loss(game, den), would_starve) {
+    (some(lost), true) => "{lost}, and would starve this year"
+    (some(lost), false) => lost
+    (none, true) => "would starve this year"
+    (none, false) => panic("an isolated den has lost something")
+  }
+}
+
+// Returns what the den would lose in the wood as it stands.
+fn loss(game: Game, den: Plot) -> Str? {
+  proved require game.wood.has_den(den)
+  claim (result is not none) == is_cut_off(game.wood, game.marked, den)
+  claim if result is some(lost) { lost == loss_of(game, den) }
 
   if game.marked.has(den) { return "felled with its tree" }
   after = game.wood.without(game.marked)
@@ -58,7 +85,7 @@ fn harm(game: Game, den: Plot) -> Str {
     (true, true) => "no round trip to food or to a mate"
     (true, false) => "no round trip to food"
     (false, true) => "no round trip to a mate"
-    (false, false) => panic("an isolated den has lost something")
+    (false, false) => none
   }
 }
 

@@ -16,9 +16,9 @@ pub proof fn taller_trees_fetch_more(shorter: Height, taller: Height, market: Ma
   claim if taller >= 10 { price(shorter, market) < price(taller, market) }
 }
 
-// Returns the dens that felling the marked trees would isolate, whether or not they're lived in.
-pub fn isolated_dens(wood: Wood, marked: Set<Plot>) -> List<Plot> {
-  claim every den: Plot { result.has(den) == is_isolated(wood, marked, den) }
+// Returns the dens that the cut would fell or cut off in the wood as it stands, lived in or not.
+pub fn cut_off_dens(wood: Wood, marked: Set<Plot>) -> List<Plot> {
+  claim every den: Plot { result.has(den) == is_cut_off(wood, marked, den) }
 
   after = wood.without(marked)
   wood.dens().filter(den => {
@@ -33,7 +33,7 @@ pub fn loses(before: Wood, after: Wood, den: Plot, need: Need) -> Bool {
 }
 
 // The cut takes the den's tree, or its last round trip to food or to a mate.
-pub spec fn is_isolated(wood: Wood, marked: Set<Plot>, den: Plot) -> Bool {
+pub spec fn is_cut_off(wood: Wood, marked: Set<Plot>, den: Plot) -> Bool {
   after = wood.without(marked)
   wood.has_den(den)
     and (marked.has(den)

@@ -1,7 +1,7 @@
 import ./drawings { drawn, plots }
 
 fn isolated_by(drawing: Str, marked: Str) -> List<Plot> {
-  isolated_dens(drawn(drawing), Set.of(plots(marked)))
+  cut_off_dens(drawn(drawing), Set.of(plots(marked)))
 }
 
 test "a tree three times as tall fetches 27 times as much" {

@@ -158,7 +158,6 @@ test "windfall isn't blamed when a family leaves its mate for a new hollow" {
     == [:escaped(:cutting, at("E1")), :no_litter(:no_mate(:cutting), 3)]
 }
 
-// This is an open question in NOTES.md.
 test "windfall is blamed if it kept away a mate that a lone family had never had" {
   wood = drawn("*10 ^10@ ^10o . . ^30@ *10")
   expect year_of_first_family(year_in(wood, cut: "G1", blown: "C1"))

@@ -140,6 +140,27 @@ fn Game.worth(self, plots: Set<Plot>) -> Int {
   plots.keys().sum(plot => price(@wood.trees[plot].height, @market))
 }
 
+// Returns the dens whose families would starve this year with the marked trees felled, and wouldn't
+// with them standing.
+pub fn Game.starved_by_cut(self) -> List<Plot> {
+  claim every den in result { @wood.family_at(den) is not none }
+
+  starving_anyway = @starving_in(@wood)
+  @starving_in(@wood.without(@marked)).filter(den => not starving_anyway.has(den))
+}
+
+// Returns the dens whose families would starve if the year ended at once in this wood, with no
+// windfall and no new hollow.
+fn Game.starving_in(self, wood: Wood) -> List<Plot> {
+  proved require same_families(@wood, wood)
+  claim every den in result { wood.family_at(den) is not none }
+
+  var spring = weather.grown(wood)
+  history = History { before_cutting: @wood_at_new_year, before_wind: spring, after_wind: spring }
+  moves = families.seek_food(edit spring, history)
+  moves.filter(item => item.event == :starved).map(item => item.den)
+}
+
 pub fn Game.fell_marked(edit self) {
   claim @accounts.timber == old @accounts.timber + (old self).marked_value()
   claim @accounts == Accounts { ..old @accounts, timber: @accounts.timber }

@@ -143,6 +143,29 @@ test "a den that's already stranded is named when a cut takes its way of escape"
   expect session.respond("next").contains("STARVED")
 }
 
+test "a cut that drives an older family into a stranded one's refuge names them both" {
+  var session = session_in("*10 ^30@ . . ^10 . . ^30@ *10\n. . . . *10\n.\n.\n.\n^32 ^32 ^32")
+  for line in ["mark i1 a6 b6 c6", "cut", "yes", "next", "box e1"] { _ = session.respond(line) }
+  var spared = copy session
+  expect spared.respond("next")
+    .contains("H1 Moss      stranded since last year, but escaped to E1.")
+
+  _ = session.respond("mark a1")
+  expect session.respond("cut") == """
+    Felling 1 tree pays {dollars(session.game.quote())}: A1
+    WARNING: this would isolate 2 dens.
+      Pip's hollow at B1: no round trip to food
+      Moss's hollow at H1: would starve this year
+    Cut? (yes/no)
+    """
+
+  // A later cut isn't blamed for what this one did.
+  for line in ["yes", "mark e2"] { _ = session.respond(line) }
+  expect not session.respond("cut").contains("starve")
+  _ = session.respond("unmark all")
+  expect session.respond("next").contains("H1 Moss      stranded for a second year, and STARVED.")
+}
+
 test "the opening and the rules fit a terminal" {
   var session = Session.new(1)
   text = session.opening() + "\n" + session.respond("rules")
