@@ -2,8 +2,9 @@
 import random { Rng }
 import ./cutting { Market, price }
 import ./families {
-  History, News, is_named_if_unfed, is_on_last_chance, is_reported_dead, is_true_of_food, is_warned,
-  is_warned_of_dying_out, is_warned_of_starving, nobody_is_at_risk, stranded_means_unfed,
+  History, News, doomed_dens, has_starved, is_named_if_unfed, is_on_last_chance, is_reported_dead,
+  is_true_of_food, is_warned, is_warned_of_dying_out, is_warned_of_starving, nobody_is_at_risk,
+  stranded_means_unfed,
 }
 import ./habitat { same_trees_give_same_food }
 import ./landscape
@@ -144,21 +145,14 @@ fn Game.worth(self, plots: Set<Plot>) -> Int {
 // with them standing.
 pub fn Game.starved_by_cut(self) -> List<Plot> {
   claim every den in result { @wood.family_at(den) is not none }
+  claim every den: Plot {
+    result.has(den)
+      == (doomed_dens(@wood_at_new_year, @wood.without(@marked)).has(den)
+        and not doomed_dens(@wood_at_new_year, @wood).has(den))
+  }
 
-  starving_anyway = @starving_in(@wood)
-  @starving_in(@wood.without(@marked)).filter(den => not starving_anyway.has(den))
-}
-
-// Returns the dens whose families would starve if the year ended at once in this wood, with no
-// windfall and no new hollow.
-fn Game.starving_in(self, wood: Wood) -> List<Plot> {
-  proved require same_families(@wood, wood)
-  claim every den in result { wood.family_at(den) is not none }
-
-  var spring = weather.grown(wood)
-  history = History { before_cutting: @wood_at_new_year, before_wind: spring, after_wind: spring }
-  moves = families.seek_food(edit spring, history)
-  moves.filter(item => item.event == :starved).map(item => item.den)
+  doomed_anyway = doomed_dens(@wood_at_new_year, @wood)
+  doomed_dens(@wood_at_new_year, @wood.without(@marked)).filter(den => not doomed_anyway.has(den))
 }
 
 pub fn Game.fell_marked(edit self) {
@@ -250,6 +244,13 @@ pub fn Game.end_year(edit self) -> Survey {
     }
   }
 
+  // With no windfall and no new hollow, just the families that were forecast to starve do.
+  claim if result.blown_down.is_empty() and result.new_hollows.is_empty() {
+    every den: Plot {
+      has_starved(den, result.news) == doomed_dens(old @wood_at_new_year, old @wood).has(den)
+    }
+  }
+
   // It leaves out nothing about litters and mates.
   claim any families.breed(_, _, _) returned births {
     every item in births { result.news.has(item) }
@@ -283,6 +284,20 @@ pub fn Game.end_year(edit self) -> Survey {
 
   history = History { before_cutting: @wood_at_new_year, before_wind, after_wind: @wood }
   moves = families.seek_food(edit @wood, history)
+  prove if fallen.is_empty() and new_hollows.is_empty() {
+    identical(history.after_wind, before_wind)
+  }
+
+  prove identical(before_wind, weather.grown(old @wood))
+  prove if fallen.is_empty() and new_hollows.is_empty() {
+    doomed_dens(old @wood_at_new_year, old @wood) == families.starved_dens(moves)
+  }
+
+  prove if fallen.is_empty() and new_hollows.is_empty() {
+    every den: Plot {
+      has_starved(den, moves) == doomed_dens(old @wood_at_new_year, old @wood).has(den)
+    }
+  }
 
   // A family's warning goes with it to its new den.
   prove every den: Plot {
@@ -296,6 +311,10 @@ pub fn Game.end_year(edit self) -> Survey {
   settlers = families.disperse(edit @wood, births, edit @families_so_far)
   proof same_trees_give_same_food(@wood, history.after_wind)
 
+  prove every den: Plot {
+    has_starved(den, moves + births + settlers) == has_starved(den, moves)
+  }
+
   survey = Survey {
     year: @year,
     accounts: @accounts,
@@ -306,6 +325,8 @@ pub fn Game.end_year(edit self) -> Survey {
     news: moves + births + settlers,
     family_count: @wood.homes().size,
   }
+
+  prove survey.blown_down.is_empty() == fallen.is_empty()
 
   @kits_born += survey.kits()
   @year += 1

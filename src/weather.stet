@@ -31,6 +31,7 @@ pub fn grown(take wood: Wood) -> Wood {
 // Returns the aspens where woodpeckers have left a new den.
 pub fn dig_hollows(edit wood: Wood, edit rng: Rng) -> List<Plot> {
   claim same_trees(old wood, wood) and same_families(old wood, wood)
+  claim if result.is_empty() { identical(wood, old wood) }
 
   var dug = List<Plot>()
   for plot in wood.trees.keys().sorted() {

@@ -50,6 +50,9 @@ pub fn Wood.without(self, fallen: Set<Plot>) -> Wood {
     result.trees.get(plot) == if fallen.has(plot) { none } else { @trees.get(plot) }
   }
 
+  claim if fallen.is_empty() { identical(result, self) }
+
+  if fallen.is_empty() { return self }
   Wood { ..copy self, trees: @trees.filter((plot, _) => not fallen.has(plot)) }
 }
 
