@@ -1,4 +1,5 @@
 // Cuts in real woodlots, the year after a family was stranded.
+import ./plot { Plot }
 import ./session { Session }
 
 // Fells `first_cut` in the first year, and then types `lines` in the second.
@@ -93,4 +94,14 @@ test "a stranded family isn't named for a cut that makes no difference to it" {
   session = second_year(82, "d4", ["mark a1"])
   expect session.respond("cut")
     == "Felling 1 tree pays $268: A1\nNo den would be isolated.\nCut? (yes/no)"
+}
+
+test "cuts that are called off make no difference to the years that follow" (plots: [Plot; 3]) {
+  var asking = second_year(71, "k9", ["box k6"]), silent = copy asking
+  for plot in plots {
+    for line in ["mark n7 {plot}", "cut", "no", "cut", "unmark all"] { _ = asking.respond(line) }
+    for line in ["next", "yes"] {
+      if silent.state != :over { expect asking.respond(line) == silent.respond(line) }
+    }
+  }
 }

@@ -29,6 +29,9 @@ pub fn Session.respond(edit self, line: Str) -> Text {
   claim (@state == :confirming_cut) == (command.parse returned :cut and not @game.marked.is_empty())
   claim if @state == :confirming_cut { result.ends_with(cut_notice.question(@game)) }
 
+  // Asking and saying no change nothing in the game, not even the luck that's to come.
+  claim if command.parse returned :cut or command.parse returned :no { identical(@game, old @game) }
+
   // A yes to the question fells just the marked trees, and pays what they're worth.
   spec is_confirmed = old @state == :confirming_cut and command.is_yes(line)
   claim if is_confirmed {
