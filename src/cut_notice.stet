@@ -16,6 +16,7 @@ pub fn question(game: Game) -> Text {
   cut_off = cut_off_dens(game.wood, game.marked)
   starving = game.starved_by_cut()
   dens = game.wood.dens().filter(den => cut_off.has(den) or starving.has(den))
+  prove every den: Plot { dens.has(den) == is_isolated(game, den) }
   lines = warnings(game, dens, starving) + lesser_losses(game, dens)
   "{paragraph("", offer)}\n{lines.join("\n")}\nCut? (yes/no)"
 }

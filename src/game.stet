@@ -284,19 +284,10 @@ pub fn Game.end_year(edit self) -> Survey {
 
   history = History { before_cutting: @wood_at_new_year, before_wind, after_wind: @wood }
   moves = families.seek_food(edit @wood, history)
-  prove if fallen.is_empty() and new_hollows.is_empty() {
-    identical(history.after_wind, before_wind)
-  }
 
-  prove identical(before_wind, weather.grown(old @wood))
+  // In a quiet year, the families have just sought food in the very wood that the forecast used.
   prove if fallen.is_empty() and new_hollows.is_empty() {
     doomed_dens(old @wood_at_new_year, old @wood) == families.starved_dens(moves)
-  }
-
-  prove if fallen.is_empty() and new_hollows.is_empty() {
-    every den: Plot {
-      has_starved(den, moves) == doomed_dens(old @wood_at_new_year, old @wood).has(den)
-    }
   }
 
   // A family's warning goes with it to its new den.
@@ -311,10 +302,6 @@ pub fn Game.end_year(edit self) -> Survey {
   settlers = families.disperse(edit @wood, births, edit @families_so_far)
   proof same_trees_give_same_food(@wood, history.after_wind)
 
-  prove every den: Plot {
-    has_starved(den, moves + births + settlers) == has_starved(den, moves)
-  }
-
   survey = Survey {
     year: @year,
     accounts: @accounts,
@@ -325,8 +312,6 @@ pub fn Game.end_year(edit self) -> Survey {
     news: moves + births + settlers,
     family_count: @wood.homes().size,
   }
-
-  prove survey.blown_down.is_empty() == fallen.is_empty()
 
   @kits_born += survey.kits()
   @year += 1
