@@ -16,7 +16,12 @@ None.
 7. If I confirm a cut and end the year at once, and no tree blows down and no hollow is dug, then
    every family that starves either was named with "would starve this year" or would have starved
    without the cut. And every family that was named in that way does starve.
-8. Asking changes nothing. The same seed and moves give the same years, however many cuts I call off.
+8. Asking and planning change nothing: not my marks, my money, or the luck that's to come. The same
+   seed and moves give the same years, however many cuts I call off, or outlooks and cruises I ask for.
+9. If I fell the marked trees and then only end years, each goes exactly as the outlook said, until a
+   tree blows down, a hollow is dug or the game ends.
+10. If I start with no marks, and only ever mark a tree that a fresh cruise shows as `+` or `-`, the
+    cut isolates no den.
 
 ## Other rules that a player would notice
 The game's `rules` command gives the prices, the growth rates and the needs of a litter.
@@ -28,6 +33,18 @@ The game's `rules` command gives the prices, the growth rates and the needs of a
   blows down, no hollow is dug, and families escape as usual, the older ones first.
 - An isolated den has one line, which gives any round trip that it loses and then "would starve this
   year". It's left out of the families that "would have less within reach".
+- An outlook supposes that the marked trees are felled now, and that I then do nothing. It stops
+  after year 20, or the year that the last family goes, and never for lack of money. Its forecast
+  without the cut stops on its own.
+- The years of `outlook N` are written in digits alone, so `05` is 5, and `+5` is refused.
+- A willow is spare if it's food for some family after the escapes, and no litter takes it. A family
+  is short of the willows that it lacks once the older families have taken theirs.
+- A cruise shows `!` if the cut's question would gain or reword a line for an isolated den, even to
+  milder words, but not if it would only lose one. It shows `-` if the next five years would have
+  fewer litters, or fewer thriving at their end, even if there'd be more of the other.
+- A cruise judges one more mark in the wood as it is. It doesn't vouch for two trees marked at once,
+  or for my marks once I hang a box, plant or unmark. The cut's question still names every den.
+- A safe seedling that pays $0 is listed among the best safe trees, if there's room.
 - The goal is $700 a year for 20 years, and 7 thriving families.
 - A year ends in this order: growth, windfall, new hollows, escapes, litters, and kits settling.
 - A family that stays stranded from food doesn't try to breed, so the survey leaves out its mates.
