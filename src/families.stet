@@ -1,9 +1,10 @@
 // The squirrels' year: finding food, breeding and leaving home.
 import random { Rng }
+import ./area { linked_area }
 import ./cutting { loses }
 import ./habitat { Need, has_access, is_met, same_trees_give_same_food, sources }
 import ./plot { Plot }
-import ./routes { can_reach, has_route }
+import ./routes { has_route }
 import ./tree { Family, max_barren_years }
 import ./weather
 import ./wood { Wood, same_families, same_trees }
@@ -284,8 +285,9 @@ fn new_home(wood: Wood, from: Plot) -> Plot? {
     wood.family_at(home) is none and is_met(wood, home, :food) and has_route(wood, from, home)
   }
 
+  in_reach = linked_area(wood, from, :outward)
   wood.dens()
-    .filter(den => wood.family_at(den) is none and can_reach(wood, from, den))
+    .filter(den => wood.family_at(den) is none and in_reach.has(den))
     .filter(den => has_access(wood, den, :food))
     .min_by(den => from.distance(den))
 }

@@ -1,6 +1,8 @@
 // What a den needs from the wood around it: food and a mate, each with a way there and a way back.
+import ./area { home_range }
 import ./plot { Plot }
-import ./routes { can_reach_and_return, has_round_trip, routes_are_kept }
+import ./routes { has_round_trip, routes_are_kept }
+import ./tree { Tree }
 import ./wood { Wood, keeps_trees, same_trees }
 
 pub type Need = food | mate
@@ -9,27 +11,24 @@ pub type Need = food | mate
 pub fn sources(wood: Wood, den: Plot, need: Need) -> List<Plot> {
   claim every plot: Plot { result.has(plot) == is_usable(wood, den, need, plot) }
 
+  range = home_range(wood, den)
   wood.trees.keys()
-    .filter(plot => can_use(wood, den, need, plot))
+    .filter(plot => range.has(plot) and offers(wood.trees[plot], need, is_home: plot == den))
     .sorted_by(plot => (den.distance(plot), plot))
 }
 
 pub fn has_access(wood: Wood, den: Plot, need: Need) -> Bool {
   claim result == is_met(wood, den, need)
 
-  wood.trees.any((plot, _) => can_use(wood, den, need, plot))
+  range = home_range(wood, den)
+  wood.trees.any((plot, tree) => range.has(plot) and offers(tree, need, is_home: plot == den))
 }
 
-fn can_use(wood: Wood, den: Plot, need: Need, plot: Plot) -> Bool {
-  claim result == is_usable(wood, den, need, plot)
-
-  tree = wood.trees.get(plot) else return false
-  is_offered = match need {
+fn offers(tree: Tree, need: Need, is_home: Bool) -> Bool {
+  match need {
     :food => tree.bears_food()
-    :mate => plot != den and tree.family() is not none
+    :mate => not is_home and tree.family() is not none
   }
-
-  is_offered and can_reach_and_return(wood, den, plot)
 }
 
 pub spec fn is_met(wood: Wood, den: Plot, need: Need) -> Bool {
