@@ -222,7 +222,7 @@ fn audit_year_end(edit game: Game, new_year: Wood, last_report: Str) -> Survey {
   }
 
   for item in survey.news {
-    if item.event is :litter(_) {
+    if item.event == :litter {
       expect now.fed.has(item.den) and year.spring.has_mate(item.den)
     }
 
@@ -270,7 +270,7 @@ test "every warning and every survey agrees with the model" {
   expect news.any(item => item.event is :escaped(_, _))
   expect news.any(item => item.event == :starved)
   expect news.any(item => item.event is :settled(_))
-  expect news.any(item => item.event is :no_litter(:too_few_willows, _))
+  expect news.any(item => item.event is :no_litter(:too_few_willows(_), _))
   expect news.any(item => item.event is :died_out(_))
   expect news.any(item => item.event is :no_litter(:no_mate(some(:cutting)), _))
   expect news.any(item => item.event is :no_litter(:no_mate(some(:windfall)), _))

@@ -24,12 +24,12 @@ pub type Event =
   | stranded(Cause, years_left: Size)
   | escaped(Cause?, to: Plot)  // There's no cause if only last year is to blame.
   | starved
-  | litter(kits: Size)
+  | litter
   | no_litter(Hardship, years_left: Size)
   | died_out(Hardship)
   | settled(parent: Family)
 
-pub type Hardship = no_mate(Cause?) | too_few_willows
+pub type Hardship = no_mate(Cause?) | too_few_willows(short: Size)
 
 // A family with no usable food moves house if it can. If it can't, its stores last one winter.
 pub fn seek_food(edit wood: Wood, history: History) -> List<News> {
@@ -147,7 +147,7 @@ pub fn starved_dens(news: [News]) -> List<Plot> {
 }
 
 // Each family that isn't stranded tries for a litter. Older families choose their willows first.
-pub fn breed(edit wood: Wood, history: History, edit rng: Rng) -> List<News> {
+pub fn breed(edit wood: Wood, history: History) -> List<News> {
   proved require history.is_consistent()
   proved require stranded_means_unfed(wood, history.after_wind)
   claim same_trees(old wood, wood)
@@ -193,11 +193,11 @@ pub fn breed(edit wood: Wood, history: History, edit rng: Rng) -> List<News> {
       cause = blame_for_mate(history, calm_spring, family)
       go_without_litter(edit wood, den, family, :no_mate(cause))
     } else if willows.size < willows_per_litter {
-      go_without_litter(edit wood, den, family, :too_few_willows)
+      go_without_litter(edit wood, den, family, :too_few_willows(willows_per_litter - willows.size))
     } else {
       eaten.extend(willows[..willows_per_litter])
       wood.set_family(den, Family { ..family, barren_years: 0 })
-      :litter(rng.between(2, 4))
+      :litter
     }
 
     news.push(News { family, den, event })
@@ -205,6 +205,19 @@ pub fn breed(edit wood: Wood, history: History, edit rng: Rng) -> List<News> {
 
   news
 }
+
+// Returns the number of kits in each den that had a litter. Nothing else that the families do is
+// left to chance, which is what lets their year be forecast.
+pub fn draw_litter_sizes(births: [News], edit rng: Rng) -> Map<Plot, Size> {
+  var sizes = Map<Plot, Size>()
+  for birth in births {
+    if birth.event == :litter { sizes[birth.den] = rng.between(2, 4) }
+  }
+
+  sizes
+}
+
+pub fn count_litters(news: [News]) -> Size { news.count(item => item.event == :litter) }
 
 fn go_without_litter(edit wood: Wood, den: Plot, family: Family, hardship: Hardship) -> Event {
   barren_years = family.barren_years + 1
@@ -235,7 +248,7 @@ pub fn disperse(edit wood: Wood, births: [News], edit families_so_far: Size) -> 
   var news = List<News>()
   for birth in births {
     proof same_trees_give_same_food(old wood, wood)
-    if birth.event is :litter(_) and new_home(wood, birth.den) is some(den) {
+    if birth.event == :litter and new_home(wood, birth.den) is some(den) {
       family = Family { number: families_so_far }
       families_so_far += 1
       wood.set_family(den, family)

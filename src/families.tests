@@ -55,21 +55,31 @@ test "when two families need one refuge, the older gets it" {
 fn breed_in(edit wood: Wood, cut: Str = "") -> List<News> {
   history = year_in(wood, cut)
   wood = history.after_wind
-  var rng = random.new(1)
-  breed(edit wood, history, edit rng)
+  breed(edit wood, history)
 }
 
 test "each litter takes two willows, and the older family eats first" {
   var wood = drawn("Y20@ *10 *10 *10 Y20@")
   expect breed_in(edit wood).map(item => item.event)
-    is [:litter(2..=4), :no_litter(:too_few_willows, 3)]
+    == [:litter, :no_litter(:too_few_willows(1), 3)]
   wood = drawn("Y20@ *10 *10 *10 Y20@ *10")
-  expect breed_in(edit wood).map(item => item.event) is [:litter(2..=4), :litter(2..=4)]
+  expect breed_in(edit wood).map(item => item.event) == [:litter, :litter]
 }
 
 test "a willow with no way back feeds no litter" {
   var wood = drawn("*10 Y20@ . Y20@ . *10")
-  expect breed_in(edit wood).all(item => item.event == :no_litter(:too_few_willows, 3))
+  expect breed_in(edit wood).all(item => item.event == :no_litter(:too_few_willows(1), 3))
+}
+
+test "a family is two willows short if its elders have taken them all" {
+  var wood = drawn("Y20@ *10 *10 Y20@")
+  expect breed_in(edit wood)[1].event == :no_litter(:too_few_willows(2), 3)
+}
+
+test "a litter has two to four kits, and a family without one has none" (seed: u32) {
+  var wood = drawn("Y20@ *10 *10 *10 Y20@ *10 Y20@"), rng = random.new(seed)
+  sizes = draw_litter_sizes(breed_in(edit wood), edit rng)
+  expect sizes.keys() == plots("A1 E1") and sizes.values() is [2..=4, 2..=4]
 }
 
 test "families that are cut off from each other count down, and die out" {
@@ -110,9 +120,9 @@ test "a kit settles in the nearest den that it can reach, if that has food" {
 
 // Returns the news of the first family in the drawing.
 fn year_of_first_family(history: History) -> List<Event> {
-  var wood = history.after_wind, rng = random.new(1)
+  var wood = history.after_wind
   moves = seek_food(edit wood, history)
-  births = breed(edit wood, history, edit rng)
+  births = breed(edit wood, history)
   (moves + births).filter(item => item.family.number == 0).map(item => item.event)
 }
 

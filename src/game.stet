@@ -252,7 +252,7 @@ pub fn Game.end_year(edit self) -> Survey {
   }
 
   // It leaves out nothing about litters and mates.
-  claim any families.breed(_, _, _) returned births {
+  claim any families.breed(_, _) returned births {
     every item in births { result.news.has(item) }
   }
 
@@ -297,7 +297,7 @@ pub fn Game.end_year(edit self) -> Survey {
     }
   }
 
-  births = families.breed(edit @wood, history, edit @rng)
+  births = families.breed(edit @wood, history)
   proof same_trees_give_same_food(@wood, history.after_wind)
   settlers = families.disperse(edit @wood, births, edit @families_so_far)
   proof same_trees_give_same_food(@wood, history.after_wind)
@@ -310,6 +310,7 @@ pub fn Game.end_year(edit self) -> Survey {
     dens_blown_down,
     new_hollows,
     news: moves + births + settlers,
+    litter_sizes: families.draw_litter_sizes(births, edit @rng),
     family_count: @wood.homes().size,
   }
 

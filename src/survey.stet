@@ -1,5 +1,5 @@
 // The annual survey, and how it reads.
-import ./families { Cause, Event, Hardship, News }
+import ./families { Cause, Hardship, News, count_litters }
 import ./plot { Plot }
 import ./prose { dollars, paragraph, plot_list }
 import ./weather { Weather }
@@ -30,12 +30,11 @@ pub data Survey {
   dens_blown_down: List<Plot>,
   new_hollows: List<Plot>,
   news: List<News>,
+  litter_sizes: Map<Plot, Size>,
   family_count: Size,
 }
 
-pub fn Survey.kits(self) -> Int {
-  @news.sum(item => if item.event is :litter(kits) { kits } else { 0 })
-}
+pub fn Survey.kits(self) -> Int { @litter_sizes.values().sum() }
 
 pub fn Survey.report(self) -> Text {
   ["=== Survey of year {@year} ===", @money_section(), @wood_section(), @squirrel_section()].join(
@@ -60,26 +59,26 @@ fn Survey.wood_section(self) -> Text {
 }
 
 fn Survey.squirrel_section(self) -> Text {
-  litters = @news.count(item => item.event is :litter(_)).with_noun("litter")
+  litters = count_litters(@news).with_noun("litter")
   families = @family_count.with_noun("family", "families")
   var text = "Wildlife: {litters}, {@kits().with_noun("kit")}. The wood now has {families}."
   for item in @news {
     heading = "  {item.den} {item.family.name()} ".pad_end(name_width)
-    text.add("\n{paragraph(heading, describe(item.event))}")
+    text.add("\n{paragraph(heading, @describe(item))}")
   }
 
   text
 }
 
-fn describe(event: Event) -> Text {
-  match event {
+fn Survey.describe(self, item: News) -> Text {
+  match item.event {
     :stranded(cause, 1) =>
       "{stranding(cause)} Even with food, they'll DIE OUT next year without a litter."
     :stranded(cause, _) => stranding(cause)
     :escaped(some(cause), to) => "stranded by {cause.name}, but escaped to {to}."
     :escaped(none, to) => "stranded since last year, but escaped to {to}."
     :starved => "stranded for a second year, and STARVED."
-    :litter(kits) => "a litter of {kits}."
+    :litter => "a litter of {@litter_sizes[item.den]}."
     :no_litter(hardship, 1) =>
       "no litter: {explain(hardship)}. They'll DIE OUT next year without one."
     :no_litter(hardship, years_left) =>
@@ -98,6 +97,6 @@ fn explain(hardship: Hardship) -> Text {
   match hardship {
     :no_mate(some(cause)) => "STRANDED from all mates by {cause.name}"
     :no_mate(none) => "no round trip to a mate"
-    :too_few_willows => "too few willows"
+    :too_few_willows(_) => "too few willows"
   }
 }

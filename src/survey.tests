@@ -1,4 +1,5 @@
 import ./drawings { at, plots }
+import ./families { Event }
 import ./tree { Family }
 
 fn news(number: Size, den: Str, event: Event) -> News {
@@ -17,11 +18,12 @@ test "the survey shows the year's money, weather and families" {
       news(0, "B2", :stranded(:windfall, 2)),
       news(4, "B7", :stranded(:cutting, 1)),
       news(1, "E5", :escaped(:cutting, at("K1"))),
-      news(1, "K1", :litter(3)),
+      news(1, "K1", :litter),
       news(2, "A9", :no_litter(:no_mate(:cutting), 1)),
-      news(3, "K4", :no_litter(:too_few_willows, 2)),
+      news(3, "K4", :no_litter(:too_few_willows(1), 2)),
       news(20, "N1", :settled(Family { number: 1 })),
     ],
+    litter_sizes: Map.of_pairs([(at("K1"), 3)]),
     family_count: 6,
   }
 
