@@ -6,6 +6,7 @@ import ./families {
   is_true_of_food, is_warned, is_warned_of_dying_out, is_warned_of_starving, nobody_is_at_risk,
   stranded_means_unfed,
 }
+import ./forecast { Prospect }
 import ./habitat { same_trees_give_same_food }
 import ./landscape
 import ./plot { Plot }
@@ -166,6 +167,18 @@ pub fn Game.fell_marked(edit self) {
   @accounts.timber += @quote()
   @wood = @wood.without(@marked)
   @marked.clear()
+}
+
+// Returns the game as it would be if the cut were confirmed.
+pub fn Game.after_felling(self) -> Game {
+  var game = copy self
+  game.fell_marked()
+  game
+}
+
+// Returns what a forecast starts from. Any marked trees are still standing in it.
+pub fn Game.prospect(self) -> Prospect {
+  Prospect(@year, @wood_at_new_year, @wood, @families_so_far)
 }
 
 pub fn Game.plant(edit self, species: Species, plot: Plot) {

@@ -1,0 +1,76 @@
+// The years ahead, if the player does nothing, no tree blows down and no hollow is dug.
+import ./ending { last_year, thriving_families }
+import ./families { History, News, count_litters, stranded_means_unfed, willows_per_litter }
+import ./habitat { same_trees_give_same_food, sources }
+import ./weather
+import ./wood { Wood, same_families }
+
+pub type YearCount = Int where 1 <= it <= last_year
+
+// All that the families' future depends on, apart from luck and the player.
+pub type Prospect {
+  pub readonly year: Int,
+  wood_at_new_year: Wood,
+  pub readonly wood: Wood,
+  families_so_far: Size,
+}
+  claim same_families(@wood_at_new_year, @wood)
+  claim stranded_means_unfed(@wood_at_new_year, @wood_at_new_year)
+
+// `spring` is the wood after the escapes, before any family dies out or settles.
+pub data QuietYear { number: Int, news: List<News>, spring: Wood, end: Prospect }
+
+pub data Forecast { years: List<QuietYear> } where years.size > 0
+
+pub fn Prospect.new(
+  year: Int,
+  take wood_at_new_year: Wood,
+  take wood: Wood,
+  families_so_far: Size,
+) -> Prospect {
+  proved require same_families(wood_at_new_year, wood)
+  proved require stranded_means_unfed(wood_at_new_year, wood_at_new_year)
+
+  Prospect { year, wood_at_new_year, wood, families_so_far }
+}
+
+pub fn Prospect.forecast(self, count: YearCount) -> Forecast {
+  var years: List<QuietYear> = [@quiet_year()]
+  while years.size < count and not years[years.size - 1].is_last() {
+    years.push(years[years.size - 1].end.quiet_year())
+  }
+
+  Forecast { years }
+}
+
+pub fn Prospect.quiet_year(self) -> QuietYear {
+  var wood = weather.grown(@wood), families_so_far = @families_so_far
+  history = History { before_cutting: @wood_at_new_year, before_wind: wood, after_wind: wood }
+  moves = families.seek_food(edit wood, history)
+  spring = wood
+  births = families.breed(edit wood, history)
+  proof same_trees_give_same_food(wood, history.after_wind)
+  settlers = families.disperse(edit wood, births, edit families_so_far)
+  proof same_trees_give_same_food(wood, history.after_wind)
+
+  end = Prospect { year: @year + 1, wood_at_new_year: wood, wood, families_so_far }
+  QuietYear { number: @year, news: moves + births + settlers, spring, end }
+}
+
+// Whether the game would end with this year, however much money there was.
+fn QuietYear.is_last(self) -> Bool { @number >= last_year or @end.wood.homes().is_empty() }
+
+pub fn QuietYear.litters(self) -> Size { count_litters(@news) }
+
+// Counts the willows that are food for some family, and that no litter takes.
+pub fn QuietYear.spare_willows(self) -> Int {
+  food = Set.of(@spring.homes().flat_map(den => sources(@spring, den, :food)))
+  food.size - willows_per_litter * @litters()
+}
+
+pub fn QuietYear.thriving(self) -> Size { thriving_families(@end.wood) }
+
+pub fn Forecast.litters(self) -> Int { @years.sum(year => Int(year.litters())) }
+
+// Counts the families that are thriving when the forecast ends.
+pub fn Forecast.thriving(self) -> Size { @years[@years.size - 1].thriving() }
