@@ -1,5 +1,6 @@
 // Reads the lines that the player types.
 import printf
+import ./forecast { YearCount, usual_year_count }
 import ./plot { Plot }
 import ./tree { Species }
 
@@ -13,6 +14,7 @@ pub type Command =
   | unmark(List<Plot>)
   | unmark_all
   | cut
+  | outlook(YearCount)
   | yes
   | no
   | plant(Species, List<Plot>)
@@ -33,6 +35,7 @@ pub const help = """
   mark C4 D5          mark trees for felling
   unmark C4 D5        take marks off, or all of them with "unmark all"
   cut                 see what the marked trees pay and isolate, then confirm
+  outlook 5           see the coming years, with the marked trees felled
   plant aspen C4 D5   plant seedlings of spruce, aspen or willow
   box C4              hang a nest box
   next                end the year, and read the survey
@@ -55,6 +58,9 @@ pub fn parse(line: Str) -> Command {
     ["unmark", "all"] => :unmark_all
     ["unmark", _, ..] => :unmark(parse_plots(words[1..]))
     ["cut"] => :cut
+    ["outlook"] => :outlook(usual_year_count)
+    ["outlook", digits] =>
+      :outlook(parse_year_count(digits) else fail Misread { advice: advice_for("outlook") })
     ["yes" | "y"] => :yes
     ["no" | "n"] => :no
     ["plant", species, _, ..] => :plant(parse_species(species), parse_plots(words[2..]))
@@ -73,6 +79,8 @@ pub spec fn is_yes(line: Str) -> Bool {
   words = line.lower_ascii().replace(",", " ").word_list()
   words.size == 1 and (words[0] == "yes" or words[0] == "y")
 }
+
+fn parse_year_count(digits: Str) -> YearCount? { YearCount.of(try digits.parse_digits(10)) }
 
 fn parse_species(name: Str) -> Species {
   Species.from_name(name)

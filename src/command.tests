@@ -22,6 +22,13 @@ test "a command that takes no more words says so" {
   }
 }
 
+test "an outlook is for 1 to 20 years, and 5 unless it says" {
+  expect ["outlook", "OUTLOOK, 1", "outlook 20", "outlook 07"].map(line => parse(line))
+    == [:outlook(5), :outlook(1), :outlook(20), :outlook(7)]
+  wrong = each("0", "21", "-1", "+5", "2.0", "c4", "2 3", "99999999999999999999")
+  expect parse("outlook {wrong}") fails Misread { advice: "Try it like this: outlook 5" }
+}
+
 test "control characters aren't echoed" {
   expect parse("\u{1b}[2J") fails Misread {
     advice: "\"\u{fffd}[2j\" isn't a command. Type help for the list.",
@@ -44,6 +51,7 @@ fn typed(command: Command) -> Text {
     :unmark(plots) => "unmark {plot_list(plots)}"
     :unmark_all => "unmark all"
     :plant(species, plots) => "plant {species.name} {plot_list(plots)}"
+    :outlook(count) => "outlook {count}"
     :box(plot) => "box {plot}"
     :map | :dens | :cut | :yes | :no | :next | :rules | :help | :quit =>
       "{command}".trim_prefix(":")

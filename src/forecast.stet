@@ -7,6 +7,8 @@ import ./wood { Wood, same_families }
 
 pub type YearCount = Int where 1 <= it <= last_year
 
+pub const usual_year_count: YearCount = 5
+
 // All that the families' future depends on, apart from luck and the player.
 pub type Prospect {
   pub readonly year: Int,

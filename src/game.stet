@@ -6,7 +6,7 @@ import ./families {
   is_true_of_food, is_warned, is_warned_of_dying_out, is_warned_of_starving, nobody_is_at_risk,
   stranded_means_unfed,
 }
-import ./forecast { Prospect }
+import ./forecast { Forecast, Prospect, YearCount }
 import ./habitat { same_trees_give_same_food }
 import ./landscape
 import ./plot { Plot }
@@ -174,6 +174,10 @@ pub fn Game.after_felling(self) -> Game {
   var game = copy self
   game.fell_marked()
   game
+}
+
+pub fn Game.forecast_with_cut(self, count: YearCount) -> Forecast {
+  @after_felling().prospect().forecast(count)
 }
 
 // Returns what a forecast starts from. Any marked trees are still standing in it.

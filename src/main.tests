@@ -19,13 +19,14 @@ test "a seed that isn't a number is refused" with scenarios {
   with_game(() => { expect run_command("--seed oak").exit_code == 2 })
 }
 
-test "README.md's example prints what README.md says it does" with scenarios {
+test "README.md's examples print what README.md says they do" with scenarios {
+  (first, second) = each(("mark k2 k3 l2 m4", "cut"), ("mark k2 k3 l2 m4", "outlook 1"))
   (_, some(rest)) = readme.cut_text(
-    "On woodlot 7, typing `mark k2 k3 l2 m4` and then `cut` prints:\n\n"
+    "On woodlot 7, typing `{first}` and then `{second}` prints:\n\n"
   ) else panic("README.md's example has changed")
   promised = rest.cut_text("\n\n").0.lines().map(line => line.trim_prefix("    ")).join("\n")
   with_game(() => {
-    played = run_command("--seed 7", input: "mark k2 k3 l2 m4\ncut\n")
+    played = run_command("--seed 7", input: "{first}\n{second}\n")
     expect played.stdout.ends_with("\n\n{promised}\n\n")
   })
 }

@@ -5,6 +5,7 @@ import ./cut_notice
 import ./ending { ending, farewell, goal_families, last_year, thriving_families }
 import ./game { Game, Refusal, living_cost }
 import ./map
+import ./outlook { outlook }
 import ./plot { Plot }
 import ./prose { dollars, paragraph }
 import ./tree { Species }
@@ -98,6 +99,7 @@ fn Session.obey(edit self, order: Command) -> Text {
       @marks()
     }
     :cut => @ask_to_cut()
+    :outlook(count) => outlook(@game, count)
     :yes | :no => "There's no question to answer."
     :plant(species, plots) => @plant(species, plots)
     :box(plot) => @hang_box(plot)

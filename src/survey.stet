@@ -63,11 +63,14 @@ fn Survey.squirrel_section(self) -> Text {
   families = @family_count.with_noun("family", "families")
   var text = "Wildlife: {litters}, {@kits().with_noun("kit")}. The wood now has {families}."
   for item in @news {
-    heading = "  {item.den} {item.family.name()} ".pad_end(name_width)
-    text.add("\n{paragraph(heading, @describe(item))}")
+    text.add("\n{paragraph(family_heading(item), @describe(item))}")
   }
 
   text
+}
+
+pub fn family_heading(item: News) -> Text {
+  "  {item.den} {item.family.name()} ".pad_end(name_width)
 }
 
 fn Survey.describe(self, item: News) -> Text {
