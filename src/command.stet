@@ -15,6 +15,7 @@ pub type Command =
   | unmark_all
   | cut
   | outlook(YearCount)
+  | cruise
   | yes
   | no
   | plant(Species, List<Plot>)
@@ -36,6 +37,7 @@ pub const help = """
   unmark C4 D5        take marks off, or all of them with "unmark all"
   cut                 see what the marked trees pay and isolate, then confirm
   outlook 5           see the coming years, with the marked trees felled
+  cruise              map which trees are safe to mark next
   plant aspen C4 D5   plant seedlings of spruce, aspen or willow
   box C4              hang a nest box
   next                end the year, and read the survey
@@ -61,6 +63,7 @@ pub fn parse(line: Str) -> Command {
     ["outlook"] => :outlook(usual_year_count)
     ["outlook", digits] =>
       :outlook(parse_year_count(digits) else fail Misread { advice: advice_for("outlook") })
+    ["cruise"] => :cruise
     ["yes" | "y"] => :yes
     ["no" | "n"] => :no
     ["plant", species, _, ..] => :plant(parse_species(species), parse_plots(words[2..]))

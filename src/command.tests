@@ -7,6 +7,7 @@ test "case, commas and extra spaces don't matter" {
 
 test "a line that can't be read gets advice" {
   expect parse("look") fails Misread { advice: "Try it like this: look C4" }
+  expect parse("cruise c4") fails Misread { advice: "Try it like this: cruise" }
   expect parse("look z9") fails Misread { advice: "\"z9\" isn't a plot from A1 to N9." }
   expect parse("plant c4 d5") fails Misread {
     advice: "Name a species first: spruce, aspen or willow.",
@@ -53,7 +54,7 @@ fn typed(command: Command) -> Text {
     :plant(species, plots) => "plant {species.name} {plot_list(plots)}"
     :outlook(count) => "outlook {count}"
     :box(plot) => "box {plot}"
-    :map | :dens | :cut | :yes | :no | :next | :rules | :help | :quit =>
+    :map | :dens | :cut | :cruise | :yes | :no | :next | :rules | :help | :quit =>
       "{command}".trim_prefix(":")
   }
 }
@@ -67,4 +68,12 @@ test "every command reads back, and is never denied for the words that follow it
   _ = parse("{typed(command)} {extra}") catch misread {
     expect not misread.advice.contains("isn't a command")
   }
+}
+
+test "the help lists the commands for planning after cut" {
+  expect help.lines()[7..10] == [
+    "cut                 see what the marked trees pay and isolate, then confirm",
+    "outlook 5           see the coming years, with the marked trees felled",
+    "cruise              map which trees are safe to mark next",
+  ]
 }

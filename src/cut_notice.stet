@@ -13,12 +13,24 @@ pub fn question(game: Game) -> Text {
 
   trees = game.marked.size.with_noun("tree")
   offer = "Felling {trees} pays {dollars(game.quote())}: {plot_list(game.marked.keys().sorted())}"
-  cut_off = cut_off_dens(game.wood, game.marked)
   starving = game.starved_by_cut()
-  dens = game.wood.dens().filter(den => cut_off.has(den) or starving.has(den))
-  prove every den: Plot { dens.has(den) == is_isolated(game, den) }
+  dens = isolated_dens(game, starving)
   lines = warnings(game, dens, starving) + lesser_losses(game, dens)
   "{paragraph("", offer)}\n{lines.join("\n")}\nCut? (yes/no)"
+}
+
+// Returns the question's words for each den that the cut would isolate.
+pub fn harms(game: Game) -> Map<Plot, Text> {
+  starving = game.starved_by_cut()
+  Map.of(isolated_dens(game, starving), den => (den, harm(game, den, starving.has(den))))
+}
+
+fn isolated_dens(game: Game, starving: [Plot]) -> List<Plot> {
+  proved require starving == game.starved_by_cut()
+  claim every den: Plot { result.has(den) == is_isolated(game, den) }
+
+  cut_off = cut_off_dens(game.wood, game.marked)
+  game.wood.dens().filter(den => cut_off.has(den) or starving.has(den))
 }
 
 spec fn is_isolated(game: Game, den: Plot) -> Bool {

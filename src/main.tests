@@ -20,7 +20,8 @@ test "a seed that isn't a number is refused" with scenarios {
 }
 
 test "README.md's examples print what README.md says they do" with scenarios {
-  (first, second) = each(("mark k2 k3 l2 m4", "cut"), ("mark k2 k3 l2 m4", "outlook 1"))
+  (first, second) =
+    each(("mark k2 k3 l2 m4", "cut"), ("mark k2 k3 l2 m4", "outlook 1"), ("mark k2", "cruise"))
   (_, some(rest)) = readme.cut_text(
     "On woodlot 7, typing `{first}` and then `{second}` prints:\n\n"
   ) else panic("README.md's example has changed")

@@ -1,6 +1,7 @@
 // The conversation with the player: a line comes in, and some lines go out.
 import ./briefing
 import ./command { Command }
+import ./cruise { cruise }
 import ./cut_notice
 import ./ending { ending, farewell, goal_families, last_year, thriving_families }
 import ./game { Game, Refusal, living_cost }
@@ -100,6 +101,7 @@ fn Session.obey(edit self, order: Command) -> Text {
     }
     :cut => @ask_to_cut()
     :outlook(count) => outlook(@game, count)
+    :cruise => cruise(@game)
     :yes | :no => "There's no question to answer."
     :plant(species, plots) => @plant(species, plots)
     :box(plot) => @hang_box(plot)

@@ -43,7 +43,7 @@ test "any answer but yes calls the cut off, and a later yes doesn't revive it" {
   var session = session_in("^30 ^30")
   _ = session.respond("mark a1")
   _ = session.respond("cut")
-  answer = each("no", "", "yes please", "mark b1", "map", "outlook")
+  answer = each("no", "", "yes please", "mark b1", "map", "outlook", "cruise")
   expect session.respond(answer).starts_with("Nothing was cut, and the marks stay.")
   expect session.respond("yes") == "There's no question to answer."
   expect session.game.wood.trees.size == 2 and session.game.marked.has(at("A1"))
@@ -193,7 +193,7 @@ table Verb | text: Str {
   plant    | "plant willow"
 }
 
-type Input = at_plots(Verb, List<Plot>) | cut | yes | next | outlook | junk(Text)
+type Input = at_plots(Verb, List<Plot>) | cut | yes | next | outlook | cruise | junk(Text)
 
 test "whatever is typed, the reply fits a terminal, and only a yes or a year fells a tree" (
   seed: u8,
@@ -205,7 +205,7 @@ test "whatever is typed, the reply fits a terminal, and only a yes or a year fel
     before = copy session
     reply = session.respond(match input {
       :at_plots(verb, plots) => "{verb.text} {plots.map(plot => "{plot}").join(" ")}"
-      :cut | :yes | :next | :outlook => input.name
+      :cut | :yes | :next | :outlook | :cruise => input.name
       :junk(text) => text
     })
 
