@@ -277,7 +277,7 @@ test "every warning and every survey agrees with the model" {
 }
 
 // A narrow strip that's crowded with dens, where one lost tree often sends a family on its way.
-fn fragile_wood(edit rng: Rng) -> Wood {
+pub fn fragile_wood(edit rng: Rng) -> Wood {
   var wood = Wood {}, number = 0
   for plot in all_plots() {
     if plot.row > 1 or rng.chance(0.35) { continue }

@@ -43,6 +43,14 @@ pub fn Model.has_mate(self, den: Plot) -> Bool {
   @homes.any((other, _) => other != den and @has_round_trip(den, other))
 }
 
+pub fn Model.food(self, den: Plot) -> List<Plot> {
+  @willows.filter(willow => @has_round_trip(den, willow))
+}
+
+pub fn Model.oldest_first(self) -> List<Plot> {
+  @homes.keys().sorted_by(home => @homes[home].number)
+}
+
 pub fn Model.home_of(self, family: Family) -> Plot? {
   @homes.keys().first_where(den => @homes[den].number == family.number)
 }
@@ -50,7 +58,7 @@ pub fn Model.home_of(self, family: Family) -> Plot? {
 // Hungry families move house, the oldest first. One that can't starves, if it was hungry last year.
 pub fn Model.after_escapes(self, new_year: Model) -> Model {
   var model = copy self
-  for den in @homes.keys().sorted_by(home => @homes[home].number) {
+  for den in @oldest_first() {
     if @fed.has(den) { continue }
     refuge = model.free_den(den, taken: model.homes.keys())
     if refuge is some(to) { model.homes[to] = @homes[den] }
@@ -71,7 +79,7 @@ pub fn Model.has_litter(self, den: Plot) -> Bool {
   elders = @homes.count(
     (other, family) => family.number < @homes[den].number and @has_round_trip(den, other)
   )
-  @has_mate(den) and @willows.count(willow => @has_round_trip(den, willow)) >= 2 * (elders + 1)
+  @has_mate(den) and @food(den).size >= 2 * (elders + 1)
 }
 
 // Returns the nearest den that has food, can be reached and isn't taken.
