@@ -1,4 +1,5 @@
 import ./drawings { at, drawn_game }
+import ./prose { plot_list }
 
 fn session_in(drawing: Str) -> Session { Session { game: drawn_game(drawing) } }
 
@@ -164,6 +165,35 @@ test "a cut that drives an older family into a stranded one's refuge names them 
   expect not session.respond("cut").contains("starve")
   _ = session.respond("unmark all")
   expect session.respond("next").contains("H1 Moss      stranded for a second year, and STARVED.")
+}
+
+test "a tree that would only take a line out of the cut's question is safe" {
+  var session = session_in("*10 ^20@ . ^10 ^10 . . ^30@ *10\n. . . . *10\n.\n.\n.\n^32 ^32 ^32")
+  for line in ["mark i1 a6 b6 c6", "cut", "yes", "next", "box e1", "mark a1"] {
+    _ = session.respond(line)
+  }
+
+  expect session.respond("cut").contains("Moss's hollow at H1: would starve this year")
+  expect session.respond("cruise").contains("1  *11x ^21@  .   ^12+ ^12!")
+
+  // Without D1, Pip can't take the refuge that Moss needs.
+  _ = session.respond("mark d1")
+  expect not session.respond("cut").contains("Moss")
+}
+
+test "planning changes neither the marks, the money nor the years that follow" {
+  var planning = Session.new(each(3, 7, 71)), silent = copy planning
+  while silent.state != :over {
+    wood = copy silent.game.wood
+    tallest = wood.trees.keys().sorted_by(plot => -wood.trees[plot].height).first_items(3)
+    for line in ["mark {plot_list(tallest)}", "cut", "yes", "next", "yes"] {
+      if silent.state == :playing {
+        for plan in ["outlook", "cruise", "outlook 20"] { _ = planning.respond(plan) }
+      }
+
+      if silent.state != :over { expect planning.respond(line) == silent.respond(line) }
+    }
+  }
 }
 
 test "the opening and the rules fit a terminal" {
