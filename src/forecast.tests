@@ -34,5 +34,7 @@ test "marked trees only count once they're felled, even earlier in the year" {
   var game = drawn_game("*10 Y20@")
   game.mark(at("A1"))
   expect game.prospect().quiet_year().news[0].event is :no_litter(_, _)
-  expect game.after_felling().prospect().quiet_year().news[0].event is :stranded(:cutting, _)
+  expect game.forecast_with_cut(1).years[0].news[0].event is :stranded(:cutting, _)
+  game.fell_marked()
+  expect game.prospect().quiet_year().news[0].event is :stranded(:cutting, _)
 }

@@ -169,15 +169,8 @@ pub fn Game.fell_marked(edit self) {
   @marked.clear()
 }
 
-// Returns the game as it would be if the cut were confirmed.
-pub fn Game.after_felling(self) -> Game {
-  var game = copy self
-  game.fell_marked()
-  game
-}
-
 pub fn Game.forecast_with_cut(self, count: YearCount) -> Forecast {
-  @after_felling().prospect().forecast(count)
+  Prospect(@year, @wood_at_new_year, @wood.without(@marked), @families_so_far).forecast(count)
 }
 
 // Returns what a forecast starts from. Any marked trees are still standing in it.
