@@ -23,8 +23,8 @@ pub fn find_route(wood: Wood, from: Plot, to: Plot) -> List<Plot>? {
     done += 1
   }
 
-  prove every stops: List<Plot> { not is_route(wood, stops, from, to) } by {
-    no_way_out(wood, routes, stops, from, to)
+  prove every route: Route { not is_route(wood, route.stops, from, to) } by {
+    no_way_out(wood, routes, route.stops, from, to)
   }
 
   none
@@ -50,7 +50,9 @@ fn add_landings(wood: Wood, edit routes: Map<Plot, List<Plot>>, from: Plot, here
 pub fn can_reach(wood: Wood, from: Plot, to: Plot) -> Bool {
   claim result == has_route(wood, from, to)
 
-  find_route(wood, from, to) is not none
+  stops = find_route(wood, from, to) else return false
+  proof route_exists(wood, Route { stops }, from, to)
+  true
 }
 
 pub fn can_reach_and_return(wood: Wood, home: Plot, goal: Plot) -> Bool {
@@ -65,12 +67,20 @@ pub spec fn is_route(wood: Wood, stops: [Plot], from: Plot, to: Plot) -> Bool {
     and every i in 1..stops.size { is_glide(wood, stops[i - 1], stops[i]) }
 }
 
+// Unlike a List in code, this has no limit on its size, so a route can always take one more glide.
+pub spec data Route { stops: List<Plot> }
+
 pub spec fn has_route(wood: Wood, from: Plot, to: Plot) -> Bool {
-  any stops: List<Plot> { is_route(wood, stops, from, to) }
+  any route: Route { is_route(wood, route.stops, from, to) }
 }
 
 pub spec fn has_round_trip(wood: Wood, home: Plot, goal: Plot) -> Bool {
   has_route(wood, home, goal) and has_route(wood, goal, home)
+}
+
+pub proof fn route_exists(wood: Wood, route: Route, from: Plot, to: Plot) {
+  require is_route(wood, route.stops, from, to)
+  claim has_route(wood, from, to)
 }
 
 // A route is only lost with a tree.

@@ -1,7 +1,9 @@
 // Times a cruise in woods with a tree on every plot, which is more than any game can plant.
 import random
 import /src/cruise { cruise }
+import /src/families { nobody_is_at_risk }
 import /src/game { Game }
+import /src/habitat { has_access }
 import /src/plot { all_plots }
 import /src/tree { Den, Family, Tree }
 import /src/wood { Wood }
@@ -12,6 +14,8 @@ const time_limit = 5s
 fn crowded_game(family_count: Size) -> Game {
   var wood = Wood {}, number = 0
   for plot in all_plots() {
+    invariant nobody_is_at_risk(wood)
+
     wood.trees[plot] = if plot.column is 5 | 7 | 8 {
       Tree { species: :willow, height: 15 }
     } else {
@@ -23,6 +27,10 @@ fn crowded_game(family_count: Size) -> Game {
       if number < family_count { wood.set_family(plot, Family { number }) }
       number += 1
     }
+  }
+
+  if not wood.homes().all(den => has_access(wood, den, :food)) {
+    panic("every family starts with food")
   }
 
   Game.in_wood(wood, random.new(1))
