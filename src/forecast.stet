@@ -1,6 +1,7 @@
 // The years ahead, if the player does nothing, no tree blows down and no hollow is dug.
 import ./ending { last_year, thriving_families }
 import ./families { History, News, count_litters, stranded_means_unfed, willows_per_litter }
+import ./game { Game }
 import ./habitat { same_trees_give_same_food, sources }
 import ./weather
 import ./wood { Wood, same_families }
@@ -37,6 +38,16 @@ pub fn Prospect.new(
 }
 
 pub fn Prospect.forecast(self, count: YearCount) -> Forecast {
+  claim identical(result.years[0], @quiet_year())
+  claim every i in 1..result.years.size {
+    identical(result.years[i], result.years[i - 1].end.quiet_year())
+  }
+
+  // It has all the years that were asked for, unless the game would end first.
+  claim result.years.size <= count
+  claim result.years.size == count or result.years[result.years.size - 1].is_last()
+  claim every i in 1..result.years.size { not result.years[i - 1].is_last() }
+
   var years: List<QuietYear> = [@quiet_year()]
   while years.size < count and not years[years.size - 1].is_last() {
     years.push(years[years.size - 1].end.quiet_year())
@@ -46,6 +57,8 @@ pub fn Prospect.forecast(self, count: YearCount) -> Forecast {
 }
 
 pub fn Prospect.quiet_year(self) -> QuietYear {
+  claim result.number == @year
+
   var wood = weather.grown(@wood), families_so_far = @families_so_far
   history = History { before_cutting: @wood_at_new_year, before_wind: wood, after_wind: wood }
   moves = families.seek_food(edit wood, history)
@@ -76,3 +89,26 @@ pub fn Forecast.litters(self) -> Int { @years.sum(year => Int(year.litters())) }
 
 // Counts the families that are thriving when the forecast ends.
 pub fn Forecast.thriving(self) -> Size { @years[@years.size - 1].thriving() }
+
+// The outlook's promise, which is only here to be proved: if the marked trees are felled and then
+// years are ended, each goes as forecast until a tree blows down or a hollow is dug.
+pub fn forecast_comes_true(take game: Game, count: YearCount) -> Bool {
+  claim result
+
+  forecast = game.forecast_with_cut(count)
+  game.fell_marked()
+  for at, year in forecast.years {
+    invariant game.marked.is_empty()
+    invariant if at < forecast.years.size {
+      identical(forecast.years[at], game.prospect().quiet_year())
+    }
+
+    survey = game.end_year()
+    if not survey.blown_down.is_empty() or not survey.new_hollows.is_empty() { return true }
+    if survey.year != year.number or survey.news != year.news { return false }
+    prove identical(game.wood, year.end.wood)
+    if thriving_families(game.wood) != year.thriving() { return false }
+  }
+
+  true
+}

@@ -261,6 +261,12 @@ pub fn Game.end_year(edit self) -> Survey {
     }
   }
 
+  // Such a year has the forecast's news, and leaves things just where the forecast goes on from.
+  claim if result.blown_down.is_empty() and result.new_hollows.is_empty() {
+    result.news == (old self).prospect().quiet_year().news
+      and identical(@prospect(), (old self).prospect().quiet_year().end)
+  }
+
   // It leaves out nothing about litters and mates.
   claim any families.breed(_, _) returned births {
     every item in births { result.news.has(item) }
