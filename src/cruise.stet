@@ -1,7 +1,9 @@
 // Judges each tree as if it alone were added to the marks.
-import ./cut_notice { harms }
+import ./cut_notice {
+  harms, harms_show_new_warnings, has_new_warning, isolates_no_den, lists_harms,
+}
 import ./cutting { price }
-import ./forecast { Forecast, usual_year_count }
+import ./forecast { Totals, usual_year_count }
 import ./game { Game }
 import ./map
 import ./plot { Plot }
@@ -9,12 +11,12 @@ import ./prose { dollars }
 
 const max_best_trees = 5
 
-pub table Sign | badge: Char {
-  family       | '@'
-  marked       | 'x'
-  isolates     | '!'
-  costs        | '-'
-  safe         | '+'
+table Sign | badge: Char {
+  family   | '@'
+  marked   | 'x'
+  isolates | '!'
+  costs    | '-'
+  safe     | '+'
 }
 
 pub fn cruise(game: Game) -> Text {
@@ -27,22 +29,42 @@ pub fn cruise(game: Game) -> Text {
     """
 }
 
-pub fn judge_trees(game: Game) -> Map<Plot, Sign> {
+fn judge_trees(game: Game) -> Map<Plot, Sign> {
+  claim every plot: Plot { result.has(plot) == game.wood.trees.has(plot) }
+  claim every plot: Plot {
+    if result.has(plot) { result[plot] == right_sign(game, plot) }
+  }
+
   known_harms = harms(game)
-  baseline = game.forecast_with_cut(usual_year_count)
-  Map.of(game.wood.trees.keys(), plot => (plot, judge(game, plot, known_harms, baseline)))
+  baseline = game.forecast_with_cut(usual_year_count).totals()
+  var signs = Map<Plot, Sign>()
+  for plot, _ in game.wood.trees {
+    invariant every judged: Plot {
+      if signs.has(judged) { signs[judged] == right_sign(game, judged) }
+    }
+
+    signs[plot] = judge(game, plot, known_harms, baseline)
+  }
+
+  signs
 }
 
 // `known_harms` and `baseline` are what the marks would bring without this tree.
-fn judge(game: Game, plot: Plot, known_harms: Map<Plot, Text>, baseline: Forecast) -> Sign {
+fn judge(game: Game, plot: Plot, known_harms: Map<Plot, Text>, baseline: Totals) -> Sign {
+  proved require lists_harms(game, known_harms)
+  proved require baseline == game.forecast_with_cut(usual_year_count).totals()
+  claim result == right_sign(game, plot)
+
   if game.wood.family_at(plot) is not none { return :family }
   if game.marked.has(plot) { return :marked }
 
   trial = with_mark(game, plot)
-  if harms(trial).any((den, harm) => known_harms.get(den) != harm) { return :isolates }
+  trial_harms = harms(trial)
+  proof harms_show_new_warnings(game, known_harms, trial, trial_harms)
+  if trial_harms.any((den, harm) => known_harms.get(den) != harm) { return :isolates }
 
-  forecast = trial.forecast_with_cut(usual_year_count)
-  is_worse = forecast.litters() < baseline.litters() or forecast.thriving() < baseline.thriving()
+  totals = trial.forecast_with_cut(usual_year_count).totals()
+  is_worse = totals.litters < baseline.litters or totals.thriving < baseline.thriving
   if is_worse { :costs } else { :safe }
 }
 
@@ -58,3 +80,22 @@ fn best_safe_trees(game: Game, signs: Map<Plot, Sign>) -> List<Plot> {
 }
 
 fn price_at(game: Game, plot: Plot) -> Int { price(game.wood.trees[plot].height, game.market) }
+
+spec fn right_sign(game: Game, plot: Plot) -> Sign {
+  if game.wood.family_at(plot) is not none { return :family }
+  if game.marked.has(plot) { return :marked }
+  if has_new_warning(game, with_mark(game, plot)) { return :isolates }
+
+  before = game.forecast_with_cut(5).totals()
+  after = with_mark(game, plot).forecast_with_cut(5).totals()
+  is_no_worse = after.litters >= before.litters and after.thriving >= before.thriving
+  if is_no_worse { :safe } else { :costs }
+}
+
+// If the marks isolate no den, they still don't after one more that's shown as + or -.
+pub proof fn heeding_a_cruise_isolates_no_den(game: Game, plot: Plot) {
+  require game.wood.trees.has(plot)
+  claim if isolates_no_den(game) and right_sign(game, plot) is :safe | :costs {
+    isolates_no_den(with_mark(game, plot))
+  }
+}

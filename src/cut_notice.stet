@@ -21,6 +21,8 @@ pub fn question(game: Game) -> Text {
 
 // Returns the question's words for each den that the cut would isolate.
 pub fn harms(game: Game) -> Map<Plot, Text> {
+  claim lists_harms(game, result)
+
   starving = game.starved_by_cut()
   Map.of(isolated_dens(game, starving), den => (den, harm(game, den, starving.has(den))))
 }
@@ -31,6 +33,40 @@ fn isolated_dens(game: Game, starving: [Plot]) -> List<Plot> {
 
   cut_off = cut_off_dens(game.wood, game.marked)
   game.wood.dens().filter(den => cut_off.has(den) or starving.has(den))
+}
+
+pub proof fn no_marks_isolate_no_den(game: Game) {
+  require game.marked.is_empty()
+  claim isolates_no_den(game)
+}
+
+pub proof fn harms_show_new_warnings(
+  before: Game,
+  known: Map<Plot, Text>,
+  after: Game,
+  found: Map<Plot, Text>,
+) {
+  require lists_harms(before, known), lists_harms(after, found)
+  claim has_new_warning(before, after) == found.any((den, words) => known.get(den) != words)
+}
+
+pub spec fn lists_harms(game: Game, listed: Map<Plot, Text>) -> Bool {
+  every den: Plot {
+    listed.has(den) == is_isolated(game, den)
+      and (not listed.has(den) or listed[den] == harm_to(game, den))
+  }
+}
+
+pub spec fn isolates_no_den(game: Game) -> Bool {
+  every den: Plot { not is_isolated(game, den) }
+}
+
+// The question for `after` has a line for an isolated den that the one for `before` lacks.
+pub spec fn has_new_warning(before: Game, after: Game) -> Bool {
+  any den: Plot {
+    is_isolated(after, den)
+      and (not is_isolated(before, den) or harm_to(before, den) != harm_to(after, den))
+  }
 }
 
 spec fn is_isolated(game: Game, den: Plot) -> Bool {

@@ -25,6 +25,9 @@ pub data QuietYear { number: Int, news: List<News>, spring: Wood, end: Prospect 
 
 pub data Forecast { years: List<QuietYear> } where years.size > 0
 
+// All of a forecast's litters, and the families that are thriving when it ends.
+pub data Totals { litters: Int, thriving: Size }
+
 pub fn Prospect.new(
   year: Int,
   take wood_at_new_year: Wood,
@@ -85,10 +88,12 @@ pub fn QuietYear.spare_willows(self) -> Int {
 
 pub fn QuietYear.thriving(self) -> Size { thriving_families(@end.wood) }
 
-pub fn Forecast.litters(self) -> Int { @years.sum(year => Int(year.litters())) }
-
-// Counts the families that are thriving when the forecast ends.
-pub fn Forecast.thriving(self) -> Size { @years[@years.size - 1].thriving() }
+pub fn Forecast.totals(self) -> Totals {
+  Totals {
+    litters: @years.sum(year => Int(year.litters())),
+    thriving: @years[@years.size - 1].thriving(),
+  }
+}
 
 // The outlook's promise, which is only here to be proved: if the marked trees are felled and then
 // years are ended, each goes as forecast until a tree blows down or a hollow is dug.

@@ -8,13 +8,13 @@ test "a willow that's still growing brings a litter in the year that it bears" {
   forecast = forecast_of("*10 *10 Y20@ *10 Y20@ *4", 4)
   expect forecast.years.map(year => (year.number, year.litters(), year.spare_willows()))
     == [(1, 1, 1), (2, 1, 1), (3, 2, 0), (4, 2, 0)]
-  expect forecast.litters() == 6 and forecast.thriving() == 2
+  expect forecast.totals() == Totals { litters: 6, thriving: 2 }
 }
 
 test "spare willows are counted before a family dies out, and the forecast ends with the last one" {
   forecast = forecast_of("*10 Y20@ *10", 20)
   expect forecast.years.map(year => year.spare_willows()) == [2, 2, 2, 2]
-  expect forecast.years[3].news[0].event is :died_out(_) and forecast.thriving() == 0
+  expect forecast.years[3].news[0].event is :died_out(_) and forecast.totals().thriving == 0
 }
 
 test "a kit's willows aren't spare until the year after it settles" {

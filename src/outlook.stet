@@ -1,6 +1,6 @@
 // How a forecast reads.
 import ./families { Event, Hardship }
-import ./forecast { Forecast, QuietYear, YearCount }
+import ./forecast { QuietYear, Totals, YearCount }
 import ./game { Game }
 import ./survey { family_heading }
 
@@ -12,13 +12,13 @@ pub fn outlook(game: Game, count: YearCount) -> Text {
   """
     {title}, and {game.marked.size.with_noun("marked tree")} felled:
     {years}
-    With the cut: {totals(with_cut)}.
-    Without the cut: {totals(game.prospect().forecast(count))}.
+    With the cut: {summary(with_cut.totals())}.
+    Without the cut: {summary(game.prospect().forecast(count).totals())}.
     """
 }
 
-fn totals(forecast: Forecast) -> Text {
-  "{forecast.litters().with_noun("litter")}, {forecast.thriving()} thriving"
+fn summary(totals: Totals) -> Text {
+  "{totals.litters.with_noun("litter")}, {totals.thriving} thriving"
 }
 
 fn year_section(year: QuietYear) -> Text {

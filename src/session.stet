@@ -34,6 +34,11 @@ pub fn Session.respond(edit self, line: Str) -> Text {
   // Asking and saying no change nothing in the game, not even the luck that's to come.
   claim if command.parse returned :cut or command.parse returned :no { identical(@game, old @game) }
 
+  // Nor does planning.
+  claim if command.parse returned :outlook(_) or command.parse returned :cruise {
+    identical(@game, old @game) and @state == :playing
+  }
+
   // A yes to the question fells just the marked trees, and pays what they're worth.
   spec is_confirmed = old @state == :confirming_cut and command.is_yes(line)
   claim if is_confirmed {
