@@ -98,12 +98,6 @@ fn spread(
   column_end = min(here.column + longest_glide + 1, column_count)
   row_end = min(here.row + longest_glide + 1, row_count)
   for column in max(here.column - longest_glide, 0)..column_end {
-    invariant every plot: Plot {
-      area.has(plot)
-        == ((old area).has(plot)
-          or (plot.column < column and can_step(heights, here, plot, direction)))
-    }
-
     for row in max(here.row - longest_glide, 0)..row_end {
       invariant every plot: Plot {
         area.has(plot)

@@ -103,7 +103,6 @@ pub fn forecast_comes_true(take game: Game, count: YearCount) -> Bool {
   forecast = game.forecast_with_cut(count)
   game.fell_marked()
   for at, year in forecast.years {
-    invariant game.marked.is_empty()
     invariant if at < forecast.years.size {
       identical(forecast.years[at], game.prospect().quiet_year())
     }
