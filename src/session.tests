@@ -223,25 +223,38 @@ table Verb | text: Str {
   plant    | "plant willow"
 }
 
-type Input = at_plots(Verb, List<Plot>) | cut | yes | next | outlook | cruise | junk(Text)
+type Input = at_plots(Verb, List<Plot>) | cut | yes | next | junk(Text)
+
+fn Input.line(self) -> Text {
+  match self {
+    :at_plots(verb, plots) => "{verb.text} {plots.map(plot => "{plot}").join(" ")}"
+    :cut | :yes | :next => @name
+    :junk(text) => text
+  }
+}
+
+fn check_reply(edit session: Session, typed: Str) {
+  if session.state == :over { return }
+  before = copy session
+  reply = session.respond(typed)
+  expect not reply.is_empty() and reply.lines().all(line => line.char_count() < 80)
+  if session.game.year == before.game.year and before.state != :confirming_cut {
+    expect before.game.wood.trees.all((plot, _) => session.game.wood.trees.has(plot))
+  }
+}
 
 test "whatever is typed, the reply fits a terminal, and only a yes or a year fells a tree" (
   seed: u8,
   inputs: List<Input>,
 ) {
   var session = Session.new(seed)
-  for input in inputs {
-    if session.state == :over { break }
-    before = copy session
-    reply = session.respond(match input {
-      :at_plots(verb, plots) => "{verb.text} {plots.map(plot => "{plot}").join(" ")}"
-      :cut | :yes | :next | :outlook | :cruise => input.name
-      :junk(text) => text
-    })
+  for input in inputs { check_reply(edit session, input.line()) }
+}
 
-    expect not reply.is_empty() and reply.lines().all(line => line.char_count() < 80)
-    if session.game.year == before.game.year and before.state != :confirming_cut {
-      expect before.game.wood.trees.all((plot, _) => session.game.wood.trees.has(plot))
-    }
-  }
+// A cruise is slow in a test's build, so this only plans once.
+test "whatever came before, a plan fits a terminal too" (seed: u8, inputs: List<Input>) {
+  set_time_limit(120s)
+  var session = Session.new(seed)
+  for input in inputs { check_reply(edit session, input.line()) }
+  for plan in ["outlook 20", "cruise"] { check_reply(edit session, plan) }
 }
