@@ -1,7 +1,10 @@
 # Notes
 
 ## Open questions about the spec
-None.
+- Should `sell` be able to isolate a den? Its ticket has it give the yes at once, and print just the
+  quote and the pay. But SPEC.md and rule 3 say that every such den is named before a cut is
+  confirmed. The rule is kept: that sale names the dens and sells nothing, and it takes `mark`, `cut`
+  and `yes` to go ahead.
 
 ## Rules that must always hold
 1. A squirrel never glides further than the tree that it leaves is tall, and can always glide that
@@ -22,6 +25,9 @@ None.
    tree blows down, a hollow is dug or the game ends.
 10. If I start with no marks, and only ever mark a tree that a fresh cruise shows as `+` or `-`, the
     cut isolates no den.
+11. A sale leaves the game just as marking those trees, `cut` and `yes` would have: the same wood, the
+    same books, and the same luck to come.
+12. A sale is all or nothing. Either every tree that I named is felled and paid for, or none is.
 
 ## Other rules that a player would notice
 The game's `rules` command gives the prices, the growth rates and the needs of a litter.
@@ -33,6 +39,9 @@ The game's `rules` command gives the prices, the growth rates and the needs of a
   blows down, no hollow is dug, and families escape as usual, the older ones first.
 - An isolated den has one line, which gives any round trip that it loses and then "would starve this
   year". It's left out of the families that "would have less within reach".
+- A sale is stopped by the first of these that fits: a missing or misspelt plot, trees that are still
+  marked, plots that `mark` would refuse, and dens that it would isolate. It then changes nothing, not
+  even the marks. A plot that's named twice is sold or refused once.
 - An outlook supposes that the marked trees are felled now, and that I then do nothing. It stops
   after year 20, or the year that the last family goes, and never for lack of money. Its forecast
   without the cut stops on its own.
@@ -61,5 +70,6 @@ The game's `rules` command gives the prices, the growth rates and the needs of a
 - Any line but `yes` or `y` calls off a question. The marks stay, and a command is still obeyed.
 - A year can't end while trees are marked. Ending one without enough to live on takes a yes.
 - In a command with several plots, one that's refused doesn't stop the rest, but a misspelt one does.
+  In `sell`, either stops them all.
 - The same seed and the same moves give the same game. Nothing is saved, and the game stops at
   `quit` or the end of the input.
