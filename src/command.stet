@@ -14,6 +14,7 @@ pub type Command =
   | unmark(List<Plot>)
   | unmark_all
   | cut
+  | sell(List<Plot>)
   | outlook(YearCount)
   | cruise
   | yes
@@ -36,6 +37,7 @@ pub const help = """
   mark C4 D5          mark trees for felling
   unmark C4 D5        take marks off, or all of them with "unmark all"
   cut                 see what the marked trees pay and isolate, then confirm
+  sell C4 D5          fell those trees and take the pay, in one line
   outlook 5           see the coming years, with the marked trees felled
   cruise              map which trees are safe to mark next
   plant aspen C4 D5   plant seedlings of spruce, aspen or willow
@@ -60,6 +62,7 @@ pub fn parse(line: Str) -> Command {
     ["unmark", "all"] => :unmark_all
     ["unmark", _, ..] => :unmark(parse_plots(words[1..]))
     ["cut"] => :cut
+    ["sell", _, ..] => :sell(parse_plots(words[1..]))
     ["outlook"] => :outlook(usual_year_count)
     ["outlook", digits] =>
       :outlook(parse_year_count(digits) else fail Misread { advice: advice_for("outlook") })

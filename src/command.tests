@@ -51,6 +51,7 @@ fn typed(command: Command) -> Text {
     :mark(plots) => "mark {plot_list(plots)}"
     :unmark(plots) => "unmark {plot_list(plots)}"
     :unmark_all => "unmark all"
+    :sell(plots) => "sell {plot_list(plots)}"
     :plant(species, plots) => "plant {species.name} {plot_list(plots)}"
     :outlook(count) => "outlook {count}"
     :box(plot) => "box {plot}"
@@ -63,16 +64,17 @@ test "every command reads back, and is never denied for the words that follow it
   command: Command,
   extra: Text,
 ) {
-  is_empty = command is :mark([]) | :unmark([]) | :plant(_, [])
+  is_empty = command is :mark([]) | :unmark([]) | :sell([]) | :plant(_, [])
   expect is_empty or parse(typed(command)) == command
   _ = parse("{typed(command)} {extra}") catch misread {
     expect not misread.advice.contains("isn't a command")
   }
 }
 
-test "the help lists the commands for planning after cut" {
-  expect help.lines()[7..10] == [
+test "the help lists sell and the commands for planning after cut" {
+  expect help.lines()[7..11] == [
     "cut                 see what the marked trees pay and isolate, then confirm",
+    "sell C4 D5          fell those trees and take the pay, in one line",
     "outlook 5           see the coming years, with the marked trees felled",
     "cruise              map which trees are safe to mark next",
   ]

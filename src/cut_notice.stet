@@ -11,12 +11,23 @@ pub fn question(game: Game) -> Text {
     if is_isolated(game, den) { result.contains(warning_for(game, den)) }
   }
 
-  trees = game.marked.size.with_noun("tree")
-  offer = "Felling {trees} pays {dollars(game.quote())}: {plot_list(game.marked.keys().sorted())}"
   starving = game.starved_by_cut()
   dens = isolated_dens(game, starving)
   lines = warnings(game, dens, starving) + lesser_losses(game, dens)
-  "{paragraph("", offer)}\n{lines.join("\n")}\nCut? (yes/no)"
+  "{offer(game)}\n{lines.join("\n")}\nCut? (yes/no)"
+}
+
+pub fn offer(game: Game) -> Text {
+  trees = game.marked.size.with_noun("tree")
+  plots = plot_list(game.marked.keys().sorted())
+  paragraph("", "Felling {trees} pays {dollars(game.quote())}: {plots}")
+}
+
+// Returns the question's warning by itself, or none if the cut would isolate no den.
+pub fn warning(game: Game) -> Text? {
+  starving = game.starved_by_cut()
+  dens = isolated_dens(game, starving)
+  if dens.is_empty() { none } else { warnings(game, dens, starving).join("\n") }
 }
 
 // Returns the question's words for each den that the cut would isolate.

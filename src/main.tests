@@ -20,14 +20,19 @@ test "a seed that isn't a number is refused" with scenarios {
 }
 
 test "README.md's examples print what README.md says they do" with scenarios {
-  (first, second) =
-    each(("mark k2 k3 l2 m4", "cut"), ("mark k2 k3 l2 m4", "outlook 1"), ("mark k2", "cruise"))
+  typed = each(
+    "mark k2 k3 l2 m4\ncut",
+    "sell d4 c1",
+    "sell m4",
+    "mark k2 k3 l2 m4\noutlook 1",
+    "mark k2\ncruise",
+  )
   (_, some(rest)) = readme.cut_text(
-    "On woodlot 7, typing `{first}` and then `{second}` prints:\n\n"
+    "On woodlot 7, typing `{typed.replace("\n", "` and then `")}` prints:\n\n"
   ) else panic("README.md's example has changed")
   promised = rest.cut_text("\n\n").0.lines().map(line => line.trim_prefix("    ")).join("\n")
   with_game(() => {
-    played = run_command("--seed 7", input: "{first}\n{second}\n")
+    played = run_command("--seed 7", input: "{typed}\n")
     expect played.stdout.ends_with("\n\n{promised}\n\n")
   })
 }

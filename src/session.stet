@@ -13,6 +13,8 @@ import ./tree { Species }
 import ./views
 import ./wood { Wood, keeps_trees }
 
+const still_marked = "Some trees are still marked. Type cut, or unmark all."
+
 pub type Session { game: Game, pub readonly state: State = :playing }
   claim if @state == :confirming_ruin { @game.marked.is_empty() }
 
@@ -105,6 +107,7 @@ fn Session.obey(edit self, order: Command) -> Text {
       @marks()
     }
     :cut => @ask_to_cut()
+    :sell(plots) => @sell(plots)
     :outlook(count) => outlook(@game, count)
     :cruise => cruise(@game)
     :yes | :no => "There's no question to answer."
@@ -149,6 +152,23 @@ fn Session.cut(edit self) -> Text {
   "Timber! The mill pays {dollars(pay)}, and you have {dollars(@game.cash())}."
 }
 
+fn Session.sell(edit self, plots: [Plot]) -> Text {
+  if not @game.marked.is_empty() { return still_marked }
+
+  var trial = copy @game
+  refusals = try_each(Set.of(plots).keys(), plot => trial.mark(plot))
+  if not refusals.is_empty() { return "{refusals}Nothing was sold." }
+
+  // An isolated den has to be named before the cut is confirmed, so a sale's yes comes too soon.
+  if cut_notice.warning(trial) is some(warning) {
+    return "{warning}\nNothing was sold.\nTo go ahead anyway, use mark and then cut."
+  }
+
+  offer = cut_notice.offer(trial)
+  @game = trial
+  "{offer}\n{@cut()}"
+}
+
 fn Session.plant(edit self, species: Species, plots: [Plot]) -> Text {
   had = @game.seedlings_left
   refusals = try_each(plots, plot => @game.plant(species, plot))
@@ -163,10 +183,7 @@ fn Session.hang_box(edit self, plot: Plot) -> Text {
 }
 
 fn Session.ask_to_end_year(edit self) -> Text {
-  if not @game.marked.is_empty() {
-    return "Some trees are still marked. Type cut, or unmark all."
-  }
-
+  if not @game.marked.is_empty() { return still_marked }
   if @game.cash() >= living_cost { return @end_year() }
   @state = :confirming_ruin
   shortfall = dollars(living_cost - @game.cash())

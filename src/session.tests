@@ -44,7 +44,7 @@ test "any answer but yes calls the cut off, and a later yes doesn't revive it" {
   var session = session_in("^30 ^30")
   _ = session.respond("mark a1")
   _ = session.respond("cut")
-  answer = each("no", "", "yes please", "mark b1", "map", "outlook", "cruise")
+  answer = each("no", "", "yes please", "mark b1", "sell b1", "map", "outlook", "cruise")
   expect session.respond(answer).starts_with("Nothing was cut, and the marks stay.")
   expect session.respond("yes") == "There's no question to answer."
   expect session.game.wood.trees.size == 2 and session.game.marked.has(at("A1"))
@@ -165,6 +165,20 @@ test "a cut that drives an older family into a stranded one's refuge names them 
   expect not session.respond("cut").contains("starve")
   _ = session.respond("unmark all")
   expect session.respond("next").contains("H1 Moss      stranded for a second year, and STARVED.")
+}
+
+test "a sale stops for an empty den too" {
+  var session = session_in("^10o *10")
+  (plot, loss) = each(("a1", "felled with its tree"), ("b1", "no round trip to food"))
+  expect session.respond("sell {plot}").contains("the empty box at A1: {loss}\nNothing was sold.")
+  expect session.game.wood.trees.size == 2
+}
+
+test "a sale stops if it would take a stranded family's way of escape" {
+  var session = session_in("*10 ^20@ . ^10 ^10 *10\n.\n.\n.\n^32 ^32")
+  for line in ["mark a1 a5 b5", "cut", "yes", "next", "box e1"] { _ = session.respond(line) }
+  expect session.respond("sell d1").contains("at B1: would starve this year\nNothing was sold.")
+  expect session.respond("next").contains("but escaped to E1.")
 }
 
 test "a tree that would only take a line out of the cut's question is safe" {
