@@ -230,6 +230,7 @@ test "a rich forester's heading fits a terminal" {
 table Verb | text: Str {
   mark     | "mark"
   unmark   | "unmark"
+  sell     | "sell"
   look     | "look"
   reach    | "reach"
   route    | "route E5"
@@ -253,11 +254,13 @@ fn check_reply(edit session: Session, typed: Str) {
   reply = session.respond(typed)
   expect not reply.is_empty() and reply.lines().all(line => line.char_count() < 80)
   if session.game.year == before.game.year and before.state != :confirming_cut {
-    expect before.game.wood.trees.all((plot, _) => session.game.wood.trees.has(plot))
+    felled = before.game.wood.trees.keys().filter(plot => not session.game.wood.trees.has(plot))
+    expect felled.is_empty()
+      or (command.parse(typed) is :sell(named) and Set.of(named) == Set.of(felled))
   }
 }
 
-test "whatever is typed, the reply fits a terminal, and only a yes or a year fells a tree" (
+test "whatever is typed, the reply fits a terminal, and only a yes, a sale or a year fells a tree" (
   seed: u8,
   inputs: List<Input>,
 ) {

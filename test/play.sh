@@ -39,3 +39,12 @@ expect_text first 'the woodlot is sold'
 expect_text flood "isn't a plot"
 expect_text flood "isn't a command"
 expect_text flood 'You leave the wood'
+
+# A sale of a million plots counts each one once, whether it's refused or goes through.
+for plots in 'c4 a1' 'd4 c1'; do
+  printf 'sell '
+  yes "$plots" | head -n 500000 | tr '\n' ' '
+  echo
+done | "$PROGRAM" --seed 7 > sales
+test "$(grep -c '^Not [A-N]' sales)" = 2
+expect_text sales 'Timber! The mill pays $1,310, and you have $1,710.'
