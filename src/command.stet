@@ -49,6 +49,7 @@ pub const help = """
 // Case doesn't matter, and commas count as spaces.
 pub fn parse(line: Str) -> Command {
   claim (succeeds and result == :yes) == is_yes(line)
+  claim if succeeds { (result is :sell(_)) == is_sale(line) }
 
   plain = line.lower_ascii().replace(",", " ")
   words = plain.words().list()
@@ -84,6 +85,12 @@ pub fn parse(line: Str) -> Command {
 pub spec fn is_yes(line: Str) -> Bool {
   words = line.lower_ascii().replace(",", " ").word_list()
   words.size == 1 and (words[0] == "yes" or words[0] == "y")
+}
+
+// The line's first word is sell.
+pub spec fn is_sale(line: Str) -> Bool {
+  words = line.lower_ascii().replace(",", " ").word_list()
+  words.size > 0 and words[0] == "sell"
 }
 
 fn parse_year_count(digits: Str) -> YearCount? { YearCount.of(try digits.parse_digits(10)) }

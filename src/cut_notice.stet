@@ -25,6 +25,13 @@ pub fn offer(game: Game) -> Text {
 
 // Returns the question's warning by itself, or none if the cut would isolate no den.
 pub fn warning(game: Game) -> Text? {
+  claim (result is none) == isolates_no_den(game)
+  claim every den: Plot {
+    if is_isolated(game, den) {
+      result is some(text) and text.contains(warning_for(game, den))
+    }
+  }
+
   starving = game.starved_by_cut()
   dens = isolated_dens(game, starving)
   if dens.is_empty() { none } else { warnings(game, dens, starving).join("\n") }

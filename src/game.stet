@@ -118,9 +118,11 @@ pub fn Game.quote(self) -> Int {
   @worth(@marked)
 }
 
-// Each standing tree that's marked counts once, at this year's price for its height.
-pub spec fn Game.marked_value(self) -> Int {
-  @marked.keys()
+pub spec fn Game.marked_value(self) -> Int { @value_of(@marked) }
+
+// Each standing tree counts once, at this year's price for its height.
+pub spec fn Game.value_of(self, plots: Set<Plot>) -> Int {
+  plots.keys()
     .sum(plot => if @wood.trees.get(plot) is some(tree) { price(tree.height, @market) } else { 0 })
 }
 

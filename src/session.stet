@@ -2,7 +2,7 @@
 import ./briefing
 import ./command { Command }
 import ./cruise { cruise }
-import ./cut_notice
+import ./cut_notice { isolates_no_den }
 import ./ending { ending, farewell, goal_families, last_year, thriving_families }
 import ./game { Game, Refusal, living_cost }
 import ./map
@@ -26,8 +26,11 @@ pub fn Session.new(seed: u32) -> Session { Session { game: Game.new(seed) } }
 pub fn Session.opening(self) -> Text { "{briefing.introduction}\n\n{@map()}\n\n{command.help}" }
 
 pub fn Session.respond(edit self, line: Str) -> Text {
-  claim if old @state != :confirming_cut { Game.fell_marked never called }
-  claim before Game.fell_marked(_) { command.parse returned :yes }
+  // Trees are only felled at a yes to the question, or by a sale that isolates no den.
+  claim before Game.fell_marked(game) {
+    (old @state == :confirming_cut and command.parse returned :yes)
+      or (command.parse returned :sell(_) and isolates_no_den(game))
+  }
 
   // A cut of marked trees brings the question, and then the game waits for its answer.
   claim (@state == :confirming_cut) == (command.parse returned :cut and not @game.marked.is_empty())
@@ -48,13 +51,24 @@ pub fn Session.respond(edit self, line: Str) -> Text {
       and @game.balance() == (old @game).balance() + (old @game).marked_value()
   }
 
+  // A sale is all or nothing, and leaves no question waiting.
+  claim every command.parse(_) returned order {
+    if order is :sell(plots) {
+      is_all_or_nothing(old @game, @game, Set.of(plots)) and @state == :playing
+    }
+  }
+
+  // A line that can't be read changes nothing, even if it begins with sell.
+  claim if command.parse failed { identical(@game, old @game) }
+
   // Until the year ends, no other line takes or changes a tree.
-  claim if not is_confirmed and @game.year == (old @game).year {
+  claim if not is_confirmed and not command.is_sale(line) and @game.year == (old @game).year {
     keeps_trees((old @game).wood, @game.wood)
   }
 
   // Nor does one cost anything, unless it adds a tree or a den.
   claim if not is_confirmed
+      and not command.is_sale(line)
       and @game.year == (old @game).year
       and @game.balance() != (old @game).balance() {
     any plot: Plot { has_gained((old @game).wood, @game.wood, plot) }
@@ -100,7 +114,7 @@ fn Session.obey(edit self, order: Command) -> Text {
     :look(plot) => views.look(@game.wood, plot, @game.market)
     :reach(plot) => views.reach(@game.wood, plot)
     :route(from, to) => views.route(@game.wood, from, to)
-    :mark(plots) => try_each(plots, plot => @game.mark(plot)) + @marks()
+    :mark(plots) => mark_each(edit @game, plots) + @marks()
     :unmark(plots) => try_each(plots, plot => @game.unmark(plot)) + @marks()
     :unmark_all => {
       @game.unmark_all()
@@ -133,6 +147,25 @@ fn try_each(plots: [Plot], act: fn(Plot) fails Refusal) -> Text {
   refusals
 }
 
+fn mark_each(edit game: Game, plots: [Plot]) -> Text {
+  claim identical(game.wood, old game.wood)
+    and game.balance() == (old game).balance()
+    and game.market == old game.market
+    and game.year == old game.year
+  claim every plot: Plot {
+    game.marked.has(plot)
+      == ((old game).marked.has(plot)
+        or (plots.has(plot) and game.wood.trees.has(plot) and game.wood.family_at(plot) is none))
+  }
+
+  claim result.is_empty() == plots.all(plot => game.marked.has(plot))
+  claim if result.is_empty() and (old game).marked.is_empty() and plots.all_distinct(plot => plot) {
+    game.marked.keys() == plots
+  }
+
+  try_each(plots, plot => game.mark(plot))
+}
+
 fn refusal_line(plot: Plot, refusal: Refusal) -> Text { "Not {plot}: {refusal.reason}." }
 
 fn Session.marks(self) -> Text {
@@ -153,11 +186,18 @@ fn Session.cut(edit self) -> Text {
 }
 
 fn Session.sell(edit self, plots: [Plot]) -> Text {
+  proved require @state == :playing
+  claim is_all_or_nothing(old @game, @game, Set.of(plots))
+  claim every cut_notice.warning(_) returned found {
+    if found is some(text) { result.contains(text) }
+  }
+
   if not @game.marked.is_empty() { return still_marked }
 
   var trial = copy @game
-  refusals = try_each(Set.of(plots).keys(), plot => trial.mark(plot))
+  refusals = mark_each(edit trial, Set.of(plots).keys())
   if not refusals.is_empty() { return "{refusals}Nothing was sold." }
+  prove every plot: Plot { trial.marked.has(plot) == plots.has(plot) }
 
   // An isolated den has to be named before the cut is confirmed, so a sale's yes comes too soon.
   if cut_notice.warning(trial) is some(warning) {
@@ -167,6 +207,37 @@ fn Session.sell(edit self, plots: [Plot]) -> Text {
   offer = cut_notice.offer(trial)
   @game = trial
   "{offer}\n{@cut()}"
+}
+
+// Either nothing has changed, or just these trees have gone, and each was paid for.
+spec fn is_all_or_nothing(before: Game, after: Game, named: Set<Plot>) -> Bool {
+  if identical(after, before) { return true }
+  after.balance() == before.balance() + before.value_of(named) and every plot: Plot {
+    if named.has(plot) {
+      before.wood.trees.has(plot) and not after.wood.trees.has(plot)
+    } else {
+      after.wood.trees.get(plot) == before.wood.trees.get(plot)
+    }
+  }
+}
+
+// With no marks, no refused plot and no isolated den, a sale leaves the very game that mark, cut
+// and yes would, down to the luck that's to come. Otherwise it changes nothing.
+pub fn sale_is_mark_cut_and_yes(game: Game, plots: List<Plot>) -> ProofOnly<Bool> {
+  require not plots.is_empty()
+  claim result
+
+  var selling = Session { game }, by_hand = Session { game }
+  _ = selling.sell(plots)
+
+  _ = mark_each(edit by_hand.game, Set.of(plots).keys())
+  should_sell = game.marked.is_empty()
+    and plots.all(plot => by_hand.game.marked.has(plot))
+    and cut_notice.warning(by_hand.game) is none
+  _ = by_hand.ask_to_cut()
+  _ = by_hand.cut()
+
+  proof_only(identical(selling.game, if should_sell { by_hand.game } else { game }))
 }
 
 fn Session.plant(edit self, species: Species, plots: [Plot]) -> Text {
