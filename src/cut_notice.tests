@@ -1,4 +1,5 @@
-// Cuts in real woodlots, the year after a family was stranded.
+// Cuts in real woodlots, where a family is already in trouble.
+import ./playing { after_typing }
 import ./plot { Plot }
 import ./session { Session }
 
@@ -86,12 +87,59 @@ test "one cut can starve two families, and leave the others with less" {
   expect session.respond("no") == "Nothing was cut, and the marks stay."
 }
 
-test "a stranded family isn't named for a cut that makes no difference to it" {
+test "a cut that takes the way to every box site names the family" {
   var session = second_year(71, "k9", ["mark n7"])
-  expect session.respond("cut")
-    == "Felling 1 tree pays $77: N7\nNo den would be isolated.\nCut? (yes/no)"
+  expect session.respond("cut") == """
+    Felling 1 tree pays $77: N7
+    WARNING: this would isolate 1 den.
+      Fern's hollow at N9: could no longer escape to a new box
+    Cut? (yes/no)
+    """
+}
 
-  session = second_year(82, "d4", ["mark a1"])
+test "a family that lost its food earlier in the year can lose its last box site too" {
+  var session = after_typing(167, ["mark j7 k5", "cut", "yes", "mark m6"])
+  expect session.respond("cut") == """
+    Felling 1 tree pays $540: M6
+    WARNING: this would isolate 1 den.
+      Juno's hollow at N5: could no longer escape to a new box
+    Cut? (yes/no)
+    """
+}
+
+test "a family that would lose its mate and its last box site has one line" {
+  var session = second_year(73, "i8 j8 k8", ["box i9", "mark n6"])
+  expect session.respond("cut") == """
+    Felling 1 tree pays $201: N6
+    WARNING: this would isolate 2 dens.
+      Pip's hollow at L2: no round trip to a mate
+      Moss's hollow at N8: no round trip to a mate, and could no longer escape to a new box
+    Cut? (yes/no)
+    """
+}
+
+test "a tree that a rescue needs is neither recommended nor sold, even before the box is up" {
+  var session = second_year(167, "j7 k5", [])
+  expect session.respond("sell m6") == """
+    WARNING: this would isolate 1 den.
+      Juno's hollow at N5: could no longer escape to a new box
+    Nothing was sold.
+    To go ahead anyway, use mark and then cut.
+    """
+
+  cruise = session.respond("cruise")
+  expect cruise.lines()[6].words().get(13) == "^31!"
+  expect cruise.ends_with("Best safe trees: C7 $773, F5 $773, B9 $637, D3 $518, D7 $464")
+
+  for line in ["sell c7", "box b8"] { _ = session.respond(line) }
+  expect session.respond("sell m6").contains("at N5: would starve this year\nNothing was sold.")
+  _ = session.respond("sell f5")
+  expect session.respond("next")
+    .contains("N5 Juno      stranded since last year, but escaped to B8.")
+}
+
+test "a stranded family isn't named for a cut that makes no difference to it" {
+  var session = second_year(82, "d4", ["mark a1"])
   expect session.respond("cut")
     == "Felling 1 tree pays $268: A1\nNo den would be isolated.\nCut? (yes/no)"
 }
