@@ -54,8 +54,11 @@ fn audit_felling(edit game: Game, new_year: Wood) -> Text {
 fn expected_warnings(standing: Wood, felled: Wood, start: Model) -> List<(Plot, Text)> {
   before = Model(standing)
   after = Model(felled)
-  starving = Model(weather.grown(felled)).starving(start)
-  starving_anyway = Model(weather.grown(standing)).starving(start)
+  with_cut = Model(weather.grown(felled))
+  without_cut = Model(weather.grown(standing))
+  starving = with_cut.starving(start)
+  starving_anyway = without_cut.starving(start)
+  spring = with_cut.after_escapes(start)
   standing.dens().filter_map(den => {
     if not felled.trees.has(den) { return (den, "felled with its tree") }
     var needs = List<Text>(), losses = List<Text>()
@@ -63,6 +66,16 @@ fn expected_warnings(standing: Wood, felled: Wood, start: Model) -> List<(Plot, 
     if before.has_mate(den) and not after.has_mate(den) { needs.push("to a mate") }
     if not needs.is_empty() { losses.push("no round trip {needs.join(" or ")}") }
     if starving.has(den) and not starving_anyway.has(den) { losses.push("would starve this year") }
+
+    goes_hungry = starving.has(den) or (spring.homes.has(den) and not spring.fed.has(den))
+    if not before.fed.has(den)
+        and goes_hungry
+        and before.has_box_site(den, without_cut)
+        and not after.has_box_site(den, with_cut)
+        and not losses.has("would starve this year") {
+      losses.push("could no longer escape to a new box")
+    }
+
     if losses.is_empty() { none } else { (den, losses.join(", and ")) }
   })
 }
@@ -396,4 +409,60 @@ test "the question names just the families that really starve of the cut" {
 
 test "the question names just those families in any such wood" (seed: u32) {
   _ = audit_cuts_after_stranding(seed)
+}
+
+// A narrow strip with room for new boxes and hollows, and some trees that are too short for a box.
+pub fn roomy_wood(edit rng: Rng) -> Wood {
+  var wood = Wood {}, number = 0
+  for plot in all_plots() {
+    if plot.row > 1 or rng.chance(0.35) { continue }
+    wood.trees[plot] = match rng.below(10) {
+      0..=1 => Tree { species: :willow, height: rng.between(6, 15) }
+      2..=3 => Tree { species: :aspen, height: rng.between(19, 24) }
+      4..=7 => Tree { species: :spruce, height: rng.between(8, 14) }
+      else => Tree { species: :spruce, height: rng.between(10, 32), den: Den { kind: :box } }
+    }
+  }
+
+  for den in Model(wood).fed {
+    if rng.chance(0.3) { continue }
+    wood.set_family(den, Family { number })
+    number += 1
+  }
+
+  wood
+}
+
+// Plays five rough years, and tries the cut of each tree in each of them. Returns the questions.
+fn audit_cuts_in_rough_years(seed: u32) -> List<Text> {
+  var rng = random.new(seed), questions = List<Text>()
+  var game = Game.in_wood(roomy_wood(edit rng), random.new(~seed))
+  for _ in 0..5 {
+    new_year = copy game.wood
+    if rng.chance(0.6) { audit_cut(edit game, new_year, 3, edit rng) }
+    for plot in game.wood.trees.keys() {
+      var cut = copy game
+      cut.mark(plot) catch _ { continue }
+      questions.push(audit_felling(edit cut, new_year))
+    }
+
+    if game.end_year().family_count == 0 { break }
+  }
+
+  questions
+}
+
+test "the question agrees with the model for every tree, year after year" {
+  set_time_limit(120s)
+  questions =
+    List.filled_by(500, seed => audit_cuts_in_rough_years(u32(seed))).flat_map(items => items)
+
+  // The cuts have to be harmful enough for that to mean something.
+  expect questions.any(text => text.contains(": could no longer escape"))
+  expect questions.any(text => text.contains(", and could no longer escape"))
+  expect questions.any(text => text.count("could no longer escape") > 1)
+}
+
+test "the question agrees with the model in any such years" (seed: u32) {
+  _ = audit_cuts_in_rough_years(seed)
 }

@@ -1,5 +1,5 @@
 // A slow model of the spec's rules. It calls none of the game's code for distances, glides, routes,
-// escapes, litters or blame.
+// box sites, escapes, litters or blame.
 import ./plot { Plot }
 import ./tree { Family }
 import ./wood { Wood }
@@ -11,6 +11,7 @@ pub type Model {
   pub readonly homes: Map<Plot, Family> = Map(),
   dens: List<Plot> = [],
   willows: List<Plot>,
+  sturdy_trees: List<Plot>,
 }
 
 pub fn Model.new(wood: Wood) -> Model {
@@ -28,7 +29,8 @@ pub fn Model.new(wood: Wood) -> Model {
   }
 
   willows = wood.trees.filter((_, tree) => tree.species == :willow and tree.height >= 10).keys()
-  var model = Model { plots, reaches, willows }
+  sturdy_trees = wood.trees.filter((_, tree) => tree.species != :willow and tree.height >= 10).keys()
+  var model = Model { plots, reaches, willows, sturdy_trees }
   for plot, tree in wood.trees {
     den = tree.den else continue
     model.dens.push(plot)
@@ -72,6 +74,15 @@ pub fn Model.after_escapes(self, new_year: Model) -> Model {
 pub fn Model.starving(self, new_year: Model) -> List<Plot> {
   spring = @after_escapes(new_year)
   @homes.keys().filter(den => spring.home_of(@homes[den]) is none)
+}
+
+// Whether a box could go up now on a tree that's in reach, and has food, once the wood has grown.
+pub fn Model.has_box_site(self, den: Plot, grown: Model) -> Bool {
+  @sturdy_trees.any(site => {
+    @dens.all(other => metres(other, site) >= 30.0)
+      and grown.has_route(den, site)
+      and not grown.food(site).is_empty()
+  })
 }
 
 // Families that can visit each other share their willows, two to a litter and the oldest first.
