@@ -1,10 +1,7 @@
 # Notes
 
 ## Open questions about the spec
-- Should `sell` be able to isolate a den? Its ticket has it give the yes at once, and print just the
-  quote and the pay. But SPEC.md and rule 3 say that every such den is named before a cut is
-  confirmed. The rule is kept: that sale names the dens and sells nothing, and it takes `mark`, `cut`
-  and `yes` to go ahead.
+None.
 
 ## Rules that must always hold
 1. A squirrel never glides further than the tree that it leaves is tall, and can always glide that
@@ -28,17 +25,22 @@
 11. A sale leaves the game just as marking those trees, `cut` and `yes` would have: the same wood, the
     same books, and the same luck to come.
 12. A sale is all or nothing. Either every tree that I named is felled and paid for, or none is.
+13. No cut leaves a family stranded or starving, and takes its last box site, without naming its den.
 
 ## Other rules that a player would notice
 The game's `rules` command gives the prices, the growth rates and the needs of a litter.
 - A metre of height covers a metre of distance, so a 20 m tree reaches 20 m.
 - A cut isolates a den, lived in or not, if it takes the den's tree, or its last round trip to food or
   to another family. That's about the wood as it stands, without the coming growth or wind.
-- A cut also isolates a den if its family would starve this year with the marked trees felled, and
-  wouldn't with them standing. Both are judged as if the year ended at once: the trees grow, none
-  blows down, no hollow is dug, and families escape as usual, the older ones first.
-- An isolated den has one line, which gives any round trip that it loses and then "would starve this
-  year". It's left out of the families that "would have less within reach".
+- A cut also isolates a family's present den if it brings one of these perils. Each is judged as if
+  the year ended at once: the trees grow, none blows down, no hollow is dug, and families escape as
+  usual, the older ones first.
+  - "would starve this year": it would starve with the cut, and wouldn't without it.
+  - "could no longer escape to a new box": it doesn't get "would starve this year", already lacks a
+    round trip to food, would be stranded or starve with the cut, and has a box site only without it.
+    README.md says what a box site is.
+- An isolated den has one line, however long, which gives any round trip that it loses and then any
+  peril. It's left out of the families that "would have less within reach".
 - A sale is stopped by the first of these that fits: a missing or misspelt plot, trees that are still
   marked, plots that `mark` would refuse, and dens that it would isolate. It then changes nothing, not
   even the marks. A plot that's named twice is sold or refused once.

@@ -2,6 +2,7 @@
 import ./cutting { cut_off_dens, is_cut_off, loses }
 import ./game { Game }
 import ./habitat { is_met, sources }
+import ./peril { Peril, perils }
 import ./plot { Plot }
 import ./prose { dollars, paragraph, plot_list }
 import ./views { den_title }
@@ -11,9 +12,9 @@ pub fn question(game: Game) -> Text {
     if is_isolated(game, den) { result.contains(warning_for(game, den)) }
   }
 
-  starving = game.starved_by_cut()
-  dens = isolated_dens(game, starving)
-  lines = warnings(game, dens, starving) + lesser_losses(game, dens)
+  in_peril = perils(game)
+  dens = isolated_dens(game, in_peril)
+  lines = warnings(game, dens, in_peril) + lesser_losses(game, dens)
   "{offer(game)}\n{lines.join("\n")}\nCut? (yes/no)"
 }
 
@@ -32,25 +33,25 @@ pub fn warning(game: Game) -> Text? {
     }
   }
 
-  starving = game.starved_by_cut()
-  dens = isolated_dens(game, starving)
-  if dens.is_empty() { none } else { warnings(game, dens, starving).join("\n") }
+  in_peril = perils(game)
+  dens = isolated_dens(game, in_peril)
+  if dens.is_empty() { none } else { warnings(game, dens, in_peril).join("\n") }
 }
 
 // Returns the question's words for each den that the cut would isolate.
 pub fn harms(game: Game) -> Map<Plot, Text> {
   claim lists_harms(game, result)
 
-  starving = game.starved_by_cut()
-  Map.of(isolated_dens(game, starving), den => (den, harm(game, den, starving.has(den))))
+  in_peril = perils(game)
+  Map.of(isolated_dens(game, in_peril), den => (den, harm(game, den, in_peril.get(den))))
 }
 
-fn isolated_dens(game: Game, starving: [Plot]) -> List<Plot> {
-  proved require starving == game.starved_by_cut()
+fn isolated_dens(game: Game, in_peril: Map<Plot, Peril>) -> List<Plot> {
+  proved require in_peril == perils(game)
   claim every den: Plot { result.has(den) == is_isolated(game, den) }
 
   cut_off = cut_off_dens(game.wood, game.marked)
-  game.wood.dens().filter(den => cut_off.has(den) or starving.has(den))
+  game.wood.dens().filter(den => cut_off.has(den) or in_peril.has(den))
 }
 
 pub proof fn no_marks_isolate_no_den(game: Game) {
@@ -88,16 +89,23 @@ pub spec fn has_new_warning(before: Game, after: Game) -> Bool {
 }
 
 spec fn is_isolated(game: Game, den: Plot) -> Bool {
-  is_cut_off(game.wood, game.marked, den) or game.starved_by_cut().has(den)
+  is_cut_off(game.wood, game.marked, den) or perils(game).has(den)
 }
 
 // Where the den is, and what it would lose.
 pub spec fn warning_for(game: Game, den: Plot) -> [u8] { " at {den}: " + harm_to(game, den) }
 
 spec fn harm_to(game: Game, den: Plot) -> [u8] {
-  if not game.starved_by_cut().has(den) { return loss_of(game, den) }
-  if not is_cut_off(game.wood, game.marked, den) { return "would starve this year" }
-  loss_of(game, den) + ", and would starve this year"
+  peril = perils(game).get(den) else return loss_of(game, den)
+  if not is_cut_off(game.wood, game.marked, den) { return words_for(peril) }
+  loss_of(game, den) + ", and " + words_for(peril)
+}
+
+spec fn words_for(peril: Peril) -> [u8] {
+  match peril {
+    :starving => "would starve this year"
+    :trapped => "could no longer escape to a new box"
+  }
 }
 
 spec fn loss_of(game: Game, den: Plot) -> [u8] {
@@ -109,8 +117,8 @@ spec fn loss_of(game: Game, den: Plot) -> [u8] {
   if keeps_food { "no round trip to a mate" } else { "no round trip to food or to a mate" }
 }
 
-fn warnings(game: Game, dens: [Plot], starving: [Plot]) -> List<Text> {
-  proved require starving == game.starved_by_cut()
+fn warnings(game: Game, dens: [Plot], in_peril: Map<Plot, Peril>) -> List<Text> {
+  proved require in_peril == perils(game)
   proved require every den in dens { is_isolated(game, den) }
 
   // Below the heading there's a line for each den, and no other line.
@@ -122,21 +130,21 @@ fn warnings(game: Game, dens: [Plot], starving: [Plot]) -> List<Text> {
 
   var lines: List<Text> = ["WARNING: this would isolate {dens.size.with_noun("den")}."]
   for den in dens {
-    lines.push("  {den_title(game.wood, den)}: {harm(game, den, starving.has(den))}")
+    lines.push("  {den_title(game.wood, den)}: {harm(game, den, in_peril.get(den))}")
   }
 
   lines
 }
 
-fn harm(game: Game, den: Plot, would_starve: Bool) -> Text {
-  proved require is_isolated(game, den) and would_starve == game.starved_by_cut().has(den)
+fn harm(game: Game, den: Plot, peril: Peril?) -> Text {
+  proved require is_isolated(game, den) and peril == perils(game).get(den)
   claim result == harm_to(game, den)
 
-  match (loss(game, den), would_starve) {
-    (some(lost), true) => "{lost}, and would starve this year"
-    (some(lost), false) => lost
-    (none, true) => "would starve this year"
-    (none, false) => panic("an isolated den has lost something")
+  match (loss(game, den), peril) {
+    (some(lost), some(danger)) => "{lost}, and {danger.words}"
+    (some(lost), none) => lost
+    (none, some(danger)) => danger.words
+    (none, none) => panic("an isolated den has lost something")
   }
 }
 

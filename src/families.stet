@@ -6,7 +6,6 @@ import ./habitat { Need, has_access, is_met, same_trees_give_same_food, sources 
 import ./plot { Plot }
 import ./routes { has_route }
 import ./tree { Family, max_barren_years }
-import ./weather
 import ./wood { Wood, same_families, same_trees }
 
 pub const willows_per_litter = 2
@@ -128,22 +127,12 @@ pub fn seek_food(edit wood: Wood, history: History) -> List<News> {
   news
 }
 
-// Returns the dens whose families would starve if the year ended at once in this wood, with no
-// windfall and no new hollow.
-pub fn doomed_dens(before_cutting: Wood, wood: Wood) -> List<Plot> {
-  proved require same_families(before_cutting, wood)
-  proved require stranded_means_unfed(before_cutting, before_cutting)
-  claim every den in result { wood.family_at(den) is not none }
-
-  var spring = weather.grown(wood)
-  calm_year = History { before_cutting, before_wind: spring, after_wind: spring }
-  starved_dens(seek_food(edit spring, calm_year))
+pub fn has_starved(den: Plot, news: [News]) -> Bool {
+  news.any(item => item.den == den and item.event == :starved)
 }
 
-pub fn starved_dens(news: [News]) -> List<Plot> {
-  claim every den: Plot { result.has(den) == has_starved(den, news) }
-
-  news.filter(item => item.event == :starved).map(item => item.den)
+pub fn is_left_hungry(den: Plot, news: [News]) -> Bool {
+  news.any(item => item.den == den and item.event is :stranded(_, _) | :starved)
 }
 
 // Each family that isn't stranded tries for a litter. Older families choose their willows first.
@@ -406,10 +395,6 @@ pub spec fn is_warned_of_dying_out(family: Family, news: [News]) -> Bool {
   any item in news {
     item.family.number == family.number and item.event is :no_litter(_, 1) | :stranded(_, 1)
   }
-}
-
-pub spec fn has_starved(den: Plot, news: [News]) -> Bool {
-  any item in news { item.den == den and item.event == :starved }
 }
 
 pub spec fn is_reported_dead(family: Family, news: [News]) -> Bool {

@@ -2,6 +2,7 @@
 import ./cutting { cut_off_dens }
 import ./game { Game, box_cost, living_cost, seedling_cost, seedlings_per_year }
 import ./habitat { has_access }
+import ./peril { perils }
 import ./plot { Plot, all_plots }
 import ./tree { Species }
 
@@ -43,7 +44,7 @@ fn earn(edit game: Game, target: Int, heeds_warnings: Bool) {
 }
 
 fn is_warned_against(game: Game) -> Bool {
-  not cut_off_dens(game.wood, game.marked).is_empty() or not game.starved_by_cut().is_empty()
+  not cut_off_dens(game.wood, game.marked).is_empty() or not perils(game).is_empty()
 }
 
 fn plant_for_squirrels(edit game: Game) {

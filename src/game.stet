@@ -2,9 +2,8 @@
 import random { Rng }
 import ./cutting { Market, price }
 import ./families {
-  History, News, doomed_dens, has_starved, is_named_if_unfed, is_on_last_chance, is_reported_dead,
-  is_true_of_food, is_warned, is_warned_of_dying_out, is_warned_of_starving, nobody_is_at_risk,
-  stranded_means_unfed,
+  History, News, is_named_if_unfed, is_on_last_chance, is_reported_dead, is_true_of_food, is_warned,
+  is_warned_of_dying_out, is_warned_of_starving, nobody_is_at_risk, stranded_means_unfed,
 }
 import ./forecast { Forecast, Prospect, YearCount }
 import ./habitat { same_trees_give_same_food }
@@ -13,7 +12,7 @@ import ./plot { Plot }
 import ./survey { Accounts, Survey }
 import ./tree { Den, Species, Tree }
 import ./weather
-import ./wood { Wood, same_families }
+import ./wood { Wood, same_families, suits_box }
 
 const starting_cash = 400
 pub const living_cost = 700
@@ -144,20 +143,6 @@ fn Game.worth(self, plots: Set<Plot>) -> Int {
   plots.keys().sum(plot => price(@wood.trees[plot].height, @market))
 }
 
-// Returns the dens whose families would starve this year with the marked trees felled, and wouldn't
-// with them standing.
-pub fn Game.starved_by_cut(self) -> List<Plot> {
-  claim every den in result { @wood.family_at(den) is not none }
-  claim every den: Plot {
-    result.has(den)
-      == (doomed_dens(@wood_at_new_year, @wood.without(@marked)).has(den)
-        and not doomed_dens(@wood_at_new_year, @wood).has(den))
-  }
-
-  doomed_anyway = doomed_dens(@wood_at_new_year, @wood)
-  doomed_dens(@wood_at_new_year, @wood.without(@marked)).filter(den => not doomed_anyway.has(den))
-}
-
 pub fn Game.fell_marked(edit self) {
   claim @accounts.timber == old @accounts.timber + (old self).marked_value()
   claim @accounts == Accounts { ..old @accounts, timber: @accounts.timber }
@@ -172,7 +157,11 @@ pub fn Game.fell_marked(edit self) {
 }
 
 pub fn Game.forecast_with_cut(self, count: YearCount) -> Forecast {
-  Prospect(@year, @wood_at_new_year, @wood.without(@marked), @families_so_far).forecast(count)
+  @prospect_with_cut().forecast(count)
+}
+
+pub fn Game.prospect_with_cut(self) -> Prospect {
+  Prospect(@year, @wood_at_new_year, @wood.without(@marked), @families_so_far)
 }
 
 // Returns what a forecast starts from. Any marked trees are still standing in it.
@@ -256,14 +245,8 @@ pub fn Game.end_year(edit self) -> Survey {
     }
   }
 
-  // With no windfall and no new hollow, just the families that were forecast to starve do.
-  claim if result.blown_down.is_empty() and result.new_hollows.is_empty() {
-    every den: Plot {
-      has_starved(den, result.news) == doomed_dens(old @wood_at_new_year, old @wood).has(den)
-    }
-  }
-
-  // Such a year has the forecast's news, and leaves things just where the forecast goes on from.
+  // With no windfall and no new hollow, the year has the forecast's news, and leaves things just
+  // where the forecast goes on from.
   claim if result.blown_down.is_empty() and result.new_hollows.is_empty() {
     result.news == (old self).prospect().quiet_year().news
       and identical(@prospect(), (old self).prospect().quiet_year().end)
@@ -302,11 +285,6 @@ pub fn Game.end_year(edit self) -> Survey {
 
   history = History { before_cutting: @wood_at_new_year, before_wind, after_wind: @wood }
   moves = families.seek_food(edit @wood, history)
-
-  // In a quiet year, the families have just sought food in the very wood that the forecast used.
-  prove if fallen.is_empty() and new_hollows.is_empty() {
-    doomed_dens(old @wood_at_new_year, old @wood) == families.starved_dens(moves)
-  }
 
   // A family's warning goes with it to its new den.
   prove every den: Plot {
@@ -351,11 +329,7 @@ spec fn Game.can_plant(self, species: Species, plot: Plot) -> Bool {
 }
 
 spec fn Game.can_hang_box(self, plot: Plot) -> Bool {
-  @wood.trees.get(plot) is some(tree)
-    and tree.species != :willow
-    and tree.height >= 10
-    and @balance() >= box_cost
-    and every den: Plot { not @wood.has_den(den) or den.distance(plot) >= 30 }
+  suits_box(@wood, plot) and @balance() >= box_cost
 }
 
 // The player has paid for something on this plot, and isn't in debt. Nothing else has changed, but

@@ -29,7 +29,8 @@ pub fn Model.new(wood: Wood) -> Model {
   }
 
   willows = wood.trees.filter((_, tree) => tree.species == :willow and tree.height >= 10).keys()
-  sturdy_trees = wood.trees.filter((_, tree) => tree.species != :willow and tree.height >= 10).keys()
+  sturdy_trees =
+    wood.trees.filter((_, tree) => tree.species != :willow and tree.height >= 10).keys()
   var model = Model { plots, reaches, willows, sturdy_trees }
   for plot, tree in wood.trees {
     den = tree.den else continue

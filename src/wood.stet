@@ -73,6 +73,13 @@ pub spec fn is_glide(wood: Wood, from: Plot, to: Plot) -> Bool {
     and squared_distance(from, to) <= launch.height * launch.height
 }
 
+pub spec fn suits_box(wood: Wood, plot: Plot) -> Bool {
+  wood.trees.get(plot) is some(tree)
+    and tree.species != :willow
+    and tree.height >= 10
+    and every den: Plot { not wood.has_den(den) or den.distance(plot) >= 30 }
+}
+
 // Each tree still stands as it was, though its den may have changed.
 pub spec fn keeps_trees(before: Wood, after: Wood) -> Bool {
   every plot: Plot {
