@@ -138,6 +138,37 @@ test "a tree that a rescue needs is neither recommended nor sold, even before th
     .contains("N5 Juno      stranded since last year, but escaped to B8.")
 }
 
+test "a tree that a family's last chance of a litter needs is neither recommended nor sold" {
+  var session = after_typing(1377, [
+    "sell k7 b7 g4", "plant willow g4", "next", "sell b4", "plant spruce m5", "box j6", "next",
+    "sell b9", "plant aspen m7", "box j9", "next",
+  ])
+
+  expect session.respond("sell e5") == """
+    WARNING: this would isolate 1 den.
+      Juno's hollow at B1: would die out this year
+    Nothing was sold.
+    To go ahead anyway, use mark and then cut.
+    """
+
+  cruise = session.respond("cruise")
+  expect cruise.lines()[5].words().get(5) == "^32!"
+  expect cruise.ends_with("Best safe trees: B3 $786, G2 $786, K1 $786, L7 $786, M1 $786")
+
+  // Fern isn't named, since she dies out either way.
+  _ = session.respond("mark e5")
+  expect session.respond("cut") == """
+    Felling 1 tree pays $786: E5
+    WARNING: this would isolate 1 den.
+      Juno's hollow at B1: would die out this year
+    Cut? (yes/no)
+    """
+
+  _ = session.respond("yes")
+  survey = session.respond("next")
+  expect survey.contains("B1 Juno      DIED OUT") and survey.contains("D8 Fern      DIED OUT")
+}
+
 test "a stranded family isn't named for a cut that makes no difference to it" {
   var session = second_year(82, "d4", ["mark a1"])
   expect session.respond("cut")
