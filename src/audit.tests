@@ -2,7 +2,7 @@
 import random { Rng }
 import ./cut_notice
 import ./ending { ending }
-import ./families { Cause, News }
+import ./families { Cause, Event, News }
 import ./foresters { Forester }
 import ./game { Game }
 import ./model { Model }
@@ -59,6 +59,7 @@ fn expected_warnings(standing: Wood, felled: Wood, start: Model) -> List<(Plot, 
   starving = with_cut.starving(start)
   starving_anyway = without_cut.starving(start)
   spring = with_cut.after_escapes(start)
+  spared_spring = without_cut.after_escapes(start)
   standing.dens().filter_map(den => {
     if not felled.trees.has(den) { return (den, "felled with its tree") }
     var needs = List<Text>(), losses = List<Text>()
@@ -66,6 +67,12 @@ fn expected_warnings(standing: Wood, felled: Wood, start: Model) -> List<(Plot, 
     if before.has_mate(den) and not after.has_mate(den) { needs.push("to a mate") }
     if not needs.is_empty() { losses.push("no round trip {needs.join(" or ")}") }
     if starving.has(den) and not starving_anyway.has(den) { losses.push("would starve this year") }
+    if before.homes.get(den) is some(family)
+        and spring.dies_out(family)
+        and not spared_spring.dies_out(family)
+        and not starving_anyway.has(den) {
+      losses.push("would die out this year")
+    }
 
     goes_hungry = starving.has(den) or (spring.homes.has(den) and not spring.fed.has(den))
     if not before.fed.has(den)
@@ -355,15 +362,40 @@ test "surveys agree with the model in woods where families often have to escape"
 
 test "surveys agree with the model in any such wood" (seed: u32) { _ = audit_fragile_wood(seed) }
 
-// Ends the year, and returns the dens whose families starved, unless wind or woodpeckers had a say.
-fn starved_in_quiet_year(take game: Game) -> List<Plot>? {
+// Ends the year, and returns the deaths by family number, unless wind or woodpeckers had a say.
+fn deaths_in_quiet_year(take game: Game) -> Map<Size, Event>? {
   survey = game.end_year()
   if not survey.blown_down.is_empty() or not survey.new_hollows.is_empty() { return none }
-  survey.news.filter(item => item.event == :starved).map(item => item.den)
+  deaths = survey.news.filter(item => item.event is :starved | :died_out(_))
+  Map.of(deaths, item => (item.family.number, item.event))
 }
 
-// Strands some families, hangs a box, and then tries the cut of each tree, ending the year both
-// with it and without it. Returns the questions.
+// Tries the cut of each tree, ending the year both with it and without it. Returns the questions.
+fn audit_each_cut(game: Game, new_year: Wood) -> List<Text> {
+  var questions = List<Text>()
+  without_cut = deaths_in_quiet_year(game)
+  for plot in game.wood.trees.keys() {
+    var cut = copy game
+    cut.mark(plot) catch _ { continue }
+    question = audit_felling(edit cut, new_year)
+    questions.push(question)
+
+    deaths_anyway = without_cut else continue
+    deaths = deaths_in_quiet_year(cut) else continue
+    for den, tree in game.wood.trees {
+      number = tree.family()?.number else continue
+      line = question.lines().first_where(text => text.contains(" at {den}: ")) else ""
+      expect line.ends_with("would starve this year")
+        == (deaths.get(number) == :starved and deaths_anyway.get(number) != :starved)
+      expect line.ends_with("would die out this year")
+        == (deaths.get(number) is some(:died_out(_)) and not deaths_anyway.has(number))
+    }
+  }
+
+  questions
+}
+
+// Strands some families, hangs a box, and then tries the cut of each tree. Returns the questions.
 fn audit_cuts_after_stranding(seed: u32) -> List<Text> {
   var rng = random.new(seed), questions = List<Text>()
   var game = Game.in_wood(fragile_wood(edit rng), random.new(~seed))
@@ -378,22 +410,7 @@ fn audit_cuts_after_stranding(seed: u32) -> List<Text> {
     game.hang_box(plot) catch _ {}
   }
 
-  starved_anyway = starved_in_quiet_year(game) else return []
-  for plot in game.wood.trees.keys() {
-    var cut = copy game
-    cut.mark(plot) catch _ { continue }
-    question = audit_felling(edit cut, new_year)
-    starved = starved_in_quiet_year(cut) else continue
-    for den in game.wood.homes() {
-      is_warned = question.lines()
-        .any(line => line.contains(" at {den}: ") and line.ends_with("would starve this year"))
-      expect is_warned == (starved.has(den) and not starved_anyway.has(den))
-    }
-
-    questions.push(question)
-  }
-
-  questions
+  audit_each_cut(game, new_year)
 }
 
 test "the question names just the families that really starve of the cut" {
@@ -440,12 +457,7 @@ fn audit_cuts_in_rough_years(seed: u32) -> List<Text> {
   for _ in 0..5 {
     new_year = copy game.wood
     if rng.chance(0.6) { audit_cut(edit game, new_year, 3, edit rng) }
-    for plot in game.wood.trees.keys() {
-      var cut = copy game
-      cut.mark(plot) catch _ { continue }
-      questions.push(audit_felling(edit cut, new_year))
-    }
-
+    questions.append(audit_each_cut(game, new_year))
     if game.end_year().family_count == 0 { break }
   }
 
@@ -458,9 +470,11 @@ test "the question agrees with the model for every tree, year after year" {
     List.filled_by(500, seed => audit_cuts_in_rough_years(u32(seed))).flat_map(items => items)
 
   // The cuts have to be harmful enough for that to mean something.
-  expect questions.any(text => text.contains(": could no longer escape"))
-  expect questions.any(text => text.contains(", and could no longer escape"))
-  expect questions.any(text => text.count("could no longer escape") > 1)
+  for words in ["could no longer escape", "would die out"] {
+    expect questions.any(text => text.contains(": {words}"))
+    expect questions.any(text => text.contains(", and {words}"))
+    expect questions.any(text => text.count(words) > 1)
+  }
 }
 
 test "the question agrees with the model in any such years" (seed: u32) {

@@ -94,6 +94,12 @@ pub fn Model.has_litter(self, den: Plot) -> Bool {
   @has_mate(den) and @food(den).size >= 2 * (elders + 1)
 }
 
+// Whether this spring is the family's fourth in a row with food and no litter.
+pub fn Model.dies_out(self, family: Family) -> Bool {
+  den = @home_of(family) else return false
+  family.barren_years == 3 and @fed.has(den) and not @has_litter(den)
+}
+
 // Returns the nearest den that has food, can be reached and isn't taken.
 pub fn Model.free_den(self, from: Plot, taken: [Plot]) -> Plot? {
   @dens
