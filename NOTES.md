@@ -26,16 +26,21 @@ None.
     same books, and the same luck to come.
 12. A sale is all or nothing. Either every tree that I named is felled and paid for, or none is.
 13. No cut leaves a family stranded or starving, and takes its last box site, without naming its den.
+14. If I cut and end the year at once, with no windfall or new hollow, "would die out this year" named
+    exactly the families that die out and would otherwise have lived.
 
 ## Other rules that a player would notice
 The game's `rules` command gives the prices, the growth rates and the needs of a litter.
 - A metre of height covers a metre of distance, so a 20 m tree reaches 20 m.
 - A cut isolates a den, lived in or not, if it takes the den's tree, or its last round trip to food or
-  to another family. That's about the wood as it stands, without the coming growth or wind.
+  to another family. That's about the wood as it stands, without the coming growth or wind. So losing
+  only a future mate isolates no den, unless the family would die out this year.
 - A cut also isolates a family's present den if it brings one of these perils. Each is judged as if
   the year ended at once: the trees grow, none blows down, no hollow is dug, and families escape as
   usual, the older ones first.
   - "would starve this year": it would starve with the cut, and wouldn't without it.
+  - "would die out this year": it would die out with the cut, for want of a mate or of willows, and
+    would neither die out nor starve without it.
   - "could no longer escape to a new box": it doesn't get "would starve this year", already lacks a
     round trip to food, would be stranded or starve with the cut, and has a box site only without it.
     README.md says what a box site is.

@@ -104,6 +104,7 @@ spec fn harm_to(game: Game, den: Plot) -> [u8] {
 spec fn words_for(peril: Peril) -> [u8] {
   match peril {
     :starving => "would starve this year"
+    :dying_out => "would die out this year"
     :trapped => "could no longer escape to a new box"
   }
 }

@@ -12,7 +12,7 @@ fn played(forester: Forester, seed: u32) -> Game {
 }
 
 test "retirement comes after year 20, and a win takes seven thriving families" {
-  var game = Game.new(1)
+  var game = Game.new(3)
   while game.year <= 20 {
     expect ending(game) is none
     Forester.careful.work(edit game)

@@ -131,6 +131,11 @@ pub fn has_starved(den: Plot, news: [News]) -> Bool {
   news.any(item => item.den == den and item.event == :starved)
 }
 
+// This goes by the family, which may have escaped to another den first.
+pub fn has_died_out(family: Family, news: [News]) -> Bool {
+  news.any(item => item.family.number == family.number and item.event is :died_out(_))
+}
+
 pub fn is_left_hungry(den: Plot, news: [News]) -> Bool {
   news.any(item => item.den == den and item.event is :stranded(_, _) | :starved)
 }

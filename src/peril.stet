@@ -1,6 +1,6 @@
 // What a cut would do to each family if the year ended at once, with no windfall and no new hollow.
 import ./area { linked_area }
-import ./families { has_starved, is_left_hungry }
+import ./families { has_died_out, has_starved, is_left_hungry }
 import ./game { Game }
 import ./habitat { has_access, is_met }
 import ./plot { Plot }
@@ -10,6 +10,7 @@ import ./wood { Wood, suits_box }
 
 pub table Peril | words: Str {
   starving      | "would starve this year"
+  dying_out     | "would die out this year"
   trapped       | "could no longer escape to a new box"
 }
 
@@ -25,9 +26,14 @@ pub fn perils(game: Game) -> Map<Plot, Peril> {
   with_cut = game.prospect_with_cut().quiet_year().news
   without_cut = game.prospect().quiet_year().news
   var found = Map<Plot, Peril>()
-  for den in game.wood.homes() {
+  for den, tree in game.wood.trees {
+    family = tree.family() else continue
     if has_starved(den, with_cut) and not has_starved(den, without_cut) {
       found[den] = :starving
+    } else if has_died_out(family, with_cut)
+        and not has_died_out(family, without_cut)
+        and not has_starved(den, without_cut) {
+      found[den] = :dying_out
     } else if is_left_hungry(den, with_cut)
         and not has_access(game.wood, den, :food)
         and has_box_site(game.wood, den)
