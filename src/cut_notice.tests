@@ -166,7 +166,8 @@ test "a tree that a family's last chance of a litter needs is neither recommende
 
   _ = session.respond("yes")
   survey = session.respond("next")
-  expect survey.contains("B1 Juno      DIED OUT") and survey.contains("D8 Fern      DIED OUT")
+  expect survey.contains("Juno      DIED OUT, with no heirs: STRANDED from all mates by cutting.")
+  expect survey.contains("Fern      DIED OUT, with no heirs: too few willows.")
 }
 
 test "a stranded family isn't named for a cut that makes no difference to it" {
