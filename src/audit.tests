@@ -87,24 +87,48 @@ fn expected_warnings(standing: Wood, felled: Wood, start: Model) -> List<(Plot, 
   })
 }
 
-// The model's account of a year. The calm woods are as they'd be if no tree had blown down, and
-// spring comes after the escapes.
-type Year { start: Model, calm: Model, windy: Model, calm_spring: Model, spring: Model }
+// The model's account of a year. The calm woods are as they'd be if no tree had blown down, the
+// uncut one as if none had been felled either, and spring comes after the escapes.
+pub type Year {
+  start: Model,
+  calm: Model,
+  windy: Model,
+  uncut_spring: Model,
+  calm_spring: Model,
+  spring: Model,
+}
 
-fn Year.new(new_year: Wood, grown: Wood, survey: Survey) -> Year {
-  var wood = copy grown
-  for plot in survey.new_hollows { wood.trees[plot].den = Den { kind: :hollow } }
-  calm = Model(wood)
-  wood.trees.retain((plot, _) => not survey.blown_down.has(plot))
-  windy = Model(wood)
+// `worked` is the wood as the player left it.
+pub fn Year.new(new_year: Wood, worked: Wood, blown_down: [Plot], new_hollows: [Plot]) -> Year {
+  var restored = copy worked
+  for plot in felled_plots(new_year, worked) { restored.trees[plot] = new_year.trees[plot] }
+  var blown = copy worked
+  blown.trees.retain((plot, _) => not blown_down.has(plot))
+
   start = Model(new_year)
+  uncut = Model.with_hollows(weather.grown(restored), new_hollows)
+  calm = Model.with_hollows(weather.grown(worked), new_hollows)
+  windy = Model.with_hollows(weather.grown(blown), new_hollows)
   Year {
+    uncut_spring: uncut.after_escapes(start),
     calm_spring: calm.after_escapes(start),
     spring: windy.after_escapes(start),
     start,
     calm,
     windy,
   }
+}
+
+fn felled_plots(new_year: Wood, worked: Wood) -> List<Plot> {
+  new_year.trees.filter((plot, tree) => worked.trees.get(plot)?.height != tree.height).keys()
+}
+
+pub fn Year.blame_for_mate(self, family: Family) -> Cause? {
+  for (cause, spring) in [(Cause.windfall, @calm_spring), (Cause.cutting, @uncut_spring)] {
+    if spring.home_of(family) is some(home) and spring.has_mate(home) { return cause }
+  }
+
+  none
 }
 
 // Returns all that the survey should say of strandings, for the family that began the year here.
@@ -128,11 +152,8 @@ fn Year.strandings(self, den: Plot) -> List<(Plot, Text)> {
     said.push((den, "stranded {why}, but escaped to {home}."))
   }
 
-  if @spring.has_mate(home) { return said }
-  if @calm_spring.home_of(family) is some(calm_home) and @calm_spring.has_mate(calm_home) {
-    said.push((home, "STRANDED from all mates by windfall"))
-  } else if @start.has_mate(den) and (@start.fed.has(den) or not @calm.has_mate(den)) {
-    said.push((home, "STRANDED from all mates by cutting"))
+  if not @spring.has_mate(home) and @blame_for_mate(family) is some(cause) {
+    said.push((home, "STRANDED from all mates by {cause.name}"))
   }
 
   said
@@ -221,15 +242,15 @@ fn audit_strandings(report: Str, year: Year) {
 }
 
 fn audit_year_end(edit game: Game, new_year: Wood, last_report: Str) -> Survey {
-  was_cut = new_year.trees.any((plot, tree) => game.wood.trees.get(plot)?.height != tree.height)
-  grown = weather.grown(game.wood)
+  worked = copy game.wood
+  was_cut = not felled_plots(new_year, worked).is_empty()
   cash = game.cash()
   survey = game.end_year()
   report = survey.report()
   expect game.cash() == cash + survey.accounts.salvage - 700
-  expect game.wood.trees.size == grown.trees.size - survey.blown_down.size
+  expect game.wood.trees.size == worked.trees.size - survey.blown_down.size
 
-  year = Year(new_year, grown, survey)
+  year = Year(new_year, worked, survey.blown_down, survey.new_hollows)
   audit_strandings(report, year)
   expect was_cut or not report.contains("cutting")
   expect not survey.blown_down.is_empty() or not report.contains("by windfall")

@@ -1,7 +1,7 @@
 // A slow model of the spec's rules. It calls none of the game's code for distances, glides, routes,
 // box sites, escapes, litters or blame.
 import ./plot { Plot }
-import ./tree { Family }
+import ./tree { Den, Family }
 import ./wood { Wood }
 
 pub type Model {
@@ -40,6 +40,18 @@ pub fn Model.new(wood: Wood) -> Model {
   }
 
   model
+}
+
+// Each hollow only counts if it's 30 m or more from every other den.
+pub fn Model.with_hollows(take wood: Wood, hollows: [Plot]) -> Model {
+  dens = wood.dens() + hollows
+  for hollow in hollows {
+    if dens.all(den => den == hollow or metres(den, hollow) >= 30.0) {
+      wood.trees[hollow].den = Den { kind: :hollow }
+    }
+  }
+
+  Model(wood)
 }
 
 pub fn Model.has_mate(self, den: Plot) -> Bool {

@@ -1,0 +1,74 @@
+// Checks the blame for a missing mate against the slow model, in years that have far more felling,
+// replanting, boxes, windfall and new hollows than a game would bring together.
+import random { Rng }
+import ./audit { Year, roomy_wood }
+import ./families { Cause, History }
+import ./game { Game }
+import ./plot { Plot }
+import ./tree { Den, Tree }
+import ./weather
+import ./wood { Wood }
+
+// A tree can get a box and then be felled, and a felled den can make room for a box.
+fn worked_at_random(take wood: Wood, edit rng: Rng) -> Wood {
+  for _ in 0..rng.below(12) {
+    plot = rng.choice(wood.trees.keys()) else break
+    if wood.family_at(plot) is not none { continue }
+    match rng.below(4) {
+      0 => _ = wood.trees.swap_remove(plot)
+      1 => wood.trees[plot] = Tree { species: :spruce, height: 2 }
+      else => if wood.trees[plot].can_hold_box() and wood.den_near(plot) is none {
+        wood.trees[plot].den = Den { kind: :box }
+      }
+    }
+  }
+
+  wood
+}
+
+fn dig_many_hollows(edit wood: Wood, edit rng: Rng) -> List<Plot> {
+  List.filled_by(30, _ => weather.dig_hollows(edit wood, edit rng)).flat_map(plots => plots)
+}
+
+// Returns what was blamed for each missing mate.
+fn audit_blame(seed: u32) -> List<Cause?> {
+  var rng = random.new(seed)
+  var game = Game.in_wood(roomy_wood(edit rng), random.new(~seed))
+
+  // A cut in the year before leaves some families stranded.
+  for plot in rng.sample(game.wood.trees.keys(), rng.below(3)) {
+    game.mark(plot) catch _ {}
+  }
+
+  game.fell_marked()
+  _ = game.end_year()
+
+  worked = worked_at_random(game.wood, edit rng)
+  before_wind = weather.grown(worked)
+  blown_down =
+    worked.trees.keys().filter(plot => worked.family_at(plot) is none and rng.chance(0.15))
+  var wood = before_wind.without(Set.of(blown_down))
+  year = Year(game.wood, worked, blown_down, dig_many_hollows(edit wood, edit rng))
+
+  history = History { before_cutting: game.wood, before_wind, after_wind: wood }
+  _ = families.seek_food(edit wood, history)
+  var causes = List<Cause?>()
+  for item in families.breed(edit wood, history) {
+    :no_litter(:no_mate(cause), _) = item.event else continue
+    expect cause == year.blame_for_mate(item.family)
+    causes.push(cause)
+  }
+
+  causes
+}
+
+test "the blame for a missing mate agrees with the model in eventful years" {
+  set_time_limit(120s)
+  causes = List.filled_by(20_000, seed => audit_blame(u32(seed))).flat_map(items => items)
+
+  // The years have to be varied enough for that to mean something.
+  expect causes.count(blamed => blamed is none) >= 500
+  for cause in Cause.all { expect causes.count(blamed => blamed == cause) >= 500 }
+}
+
+test "the blame agrees with the model in any such year" (seed: u32) { _ = audit_blame(seed) }
