@@ -10,8 +10,9 @@ None.
 3. No tree is felled until I confirm the cut, and before that I'm told of every den that it would
    isolate, and of no others.
 4. A taller tree never fetches less than a shorter one.
-5. The survey names every stranded family, and blames cutting or windfall truthfully. No family
-   starves or dies out unless the survey before warned of that very end.
+5. The survey names every stranded family, and blames cutting or windfall truthfully, for lost food
+   and for a missing mate. No family starves or dies out unless the survey before warned of that very
+   end.
 6. The books balance: I'm paid what I was quoted, and never charged for something that was refused.
 7. If I confirm a cut and end the year at once, and no tree blows down and no hollow is dug, then
    every family that starves either was named with "would starve this year" or would have starved
@@ -65,11 +66,17 @@ The game's `rules` command gives the prices, the growth rates and the needs of a
 - A year ends in this order: growth, windfall, new hollows, escapes, litters, and kits settling.
 - A family that stays stranded from food doesn't try to breed, so the survey leaves out its mates.
 - The risk of windfall that `look` gives is for the end of this year, when the trees have grown.
-- Windfall is blamed if the family would have had its round trip without this year's wind, in the
-  den that it would then have had. That includes a mate that it would only have gained this year.
-  Otherwise cutting is, if it took the family's food or mate.
-- A family that escapes and leaves its last mate behind is stranded from mates too, unless it was
-  already stranded from food a year ago and nothing this year is to blame.
+- Blame for lost food looks only at the den where the family began the year. Windfall is blamed if
+  that den had food until the wind came, and otherwise cutting, if it had food when the year began.
+  So the wind isn't blamed for taking a refuge.
+- For a missing mate, windfall is blamed if the family would have had one after the escapes with no
+  tree blown down this year. Otherwise cutting is, if it would have with none blown down or felled
+  this year. Otherwise nothing is. A mate that it would only have gained this year counts. In those
+  supposed years:
+  - A felled tree returns as it began the year, den included, replaces any seedling on its plot, and
+    grows. My other seedlings and boxes stay, even a box that's near a den that returns.
+  - This year's new hollows count only where no other den would be under 30 m away.
+  - A round trip to another family is a mate, even if both would have been stranded from food.
 - Only the height of the launch matters. A squirrel can land on a sapling, but can't leave it.
 - A family's tree can't be felled, and the wind spares it. An empty den goes with its tree.
 - An escaping family or a kit takes the nearest empty den with food that it can reach, even one way.

@@ -64,7 +64,7 @@ fn audit_blame(seed: u32) -> List<Cause?> {
 
 test "the blame for a missing mate agrees with the model in eventful years" {
   set_time_limit(120s)
-  causes = List.filled_by(20_000, seed => audit_blame(u32(seed))).flat_map(items => items)
+  causes = List.filled_by(24_000, seed => audit_blame(u32(seed))).flat_map(items => items)
 
   // The years have to be varied enough for that to mean something.
   expect causes.count(blamed => blamed is none) >= 500

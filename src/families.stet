@@ -2,10 +2,11 @@
 import random { Rng }
 import ./area { linked_area }
 import ./cutting { loses }
-import ./habitat { Need, has_access, is_met, same_trees_give_same_food, sources }
+import ./habitat { has_access, is_met, same_trees_give_same_food, sources }
 import ./plot { Plot }
 import ./routes { has_route }
-import ./tree { Family, max_barren_years }
+import ./tree { Den, Family, max_barren_years }
+import ./weather
 import ./wood { Wood, same_families, same_trees }
 
 pub const willows_per_litter = 2
@@ -167,7 +168,7 @@ pub fn breed(edit wood: Wood, history: History) -> List<News> {
   }
 
   spring = wood  // A family that dies out this year is still a mate to the others.
-  calm_spring = spring_without_wind(history)
+  lonely = missing_mates(spring, history)
   var news = List<News>(), eaten = Set<Plot>()
   queue = by_seniority(spring)
   for turn, (den, family) in queue {
@@ -183,9 +184,8 @@ pub fn breed(edit wood: Wood, history: History) -> List<News> {
 
     if family.is_stranded { continue }
     willows = sources(spring, den, :food).filter(willow => not eaten.has(willow))
-    event: Event = if not has_access(spring, den, :mate) {
-      cause = blame_for_mate(history, calm_spring, family)
-      go_without_litter(edit wood, den, family, :no_mate(cause))
+    event: Event = if lonely.get(den) is some(hardship) {
+      go_without_litter(edit wood, den, family, hardship)
     } else if willows.size < willows_per_litter {
       go_without_litter(edit wood, den, family, :too_few_willows(willows_per_litter - willows.size))
     } else {
@@ -260,28 +260,55 @@ fn blame_for_food(history: History, den: Plot) -> Cause? {
   none
 }
 
-// Returns what left the family without a mate, if that happened this year. It may have moved house,
-// so each wood is asked about the den that the family has in that wood.
-fn blame_for_mate(history: History, calm_spring: Wood, family: Family) -> Cause? {
-  if calm_spring.home_of(family) is some(home) and has_access(calm_spring, home, :mate) {
-    return :windfall
-  }
-
-  den = history.before_cutting.home_of(family) else panic("kits only settle after the litters")
-  if not has_access(history.before_cutting, den, :mate) { return none }
-
-  // A cut can also part two families by taking their food, so that they move away from each other.
-  was_cut_off = Need.all.any(need => loses(history.before_cutting, history.before_wind, den, need))
-  if was_cut_off { :cutting } else { none }
-}
-
-// Returns the wood as it would be after the escapes, if no tree had blown down.
-fn spring_without_wind(history: History) -> Wood {
+// Returns the den of each family that has food but no mate, with what's to blame for that.
+fn missing_mates(spring: Wood, history: History) -> Map<Plot, Hardship> {
   proved require history.is_consistent()
 
-  var wood = history.before_wind
-  for plot, tree in history.after_wind.trees { wood.trees[plot] = tree }  // For the new hollows.
-  calm_year = History { ..history, after_wind: wood }
+  lonely = by_seniority(spring)
+    .filter(((den, family)) => not family.is_stranded and not has_access(spring, den, :mate))
+  if lonely.is_empty() { return Map() }  // That spares a cruise most of the supposed years.
+
+  calm_spring = supposed_spring(history, history.before_wind)
+  uncut_spring = supposed_spring(history, uncut_wood(history))
+  var missing = Map<Plot, Hardship>()
+  for (den, family) in lonely {
+    missing[den] = :no_mate(blame_for_mate(calm_spring, uncut_spring, family))
+  }
+
+  missing
+}
+
+fn blame_for_mate(calm_spring: Wood, uncut_spring: Wood, family: Family) -> Cause? {
+  if has_mate(calm_spring, family) { return :windfall }
+  if has_mate(uncut_spring, family) { return :cutting }
+  none
+}
+
+// The family may have moved house, or starved, so this asks about the den that it has in this wood.
+fn has_mate(spring: Wood, family: Family) -> Bool {
+  spring.home_of(family) is some(home) and has_access(spring, home, :mate)
+}
+
+// Returns the wood as it would be before the wind, if no tree had been felled this year.
+fn uncut_wood(history: History) -> Wood {
+  var wood = weather.grown(history.before_cutting)
+  for plot, tree in history.before_wind.trees {
+    // No seedling can hold a box, so a tree that has a den is the one that began the year there.
+    if tree.den is not none or not wood.trees.has(plot) { wood.trees[plot] = tree }
+  }
+
+  wood
+}
+
+// Returns the wood after the escapes, if it had grown like this and no tree had blown down.
+fn supposed_spring(history: History, take wood: Wood) -> Wood {
+  proved require history.is_consistent() and same_families(history.before_cutting, wood)
+
+  for hollow in history.after_wind.dens().filter(den => not history.before_wind.has_den(den)) {
+    if wood.den_near(hollow) is none { wood.trees[hollow].den = Den { kind: :hollow } }
+  }
+
+  calm_year = History { ..history, before_wind: wood, after_wind: wood }
   _ = seek_food(edit wood, calm_year)
   wood
 }
