@@ -1,9 +1,10 @@
-// Checks the blame for a missing mate against the slow model, in years that have far more felling,
-// replanting, boxes, windfall and new hollows than a game would bring together.
+// Checks the blame for a missing mate against the slow model, and against the same year played
+// without the cut.
 import random { Rng }
 import ./audit { Year, roomy_wood }
 import ./families { Cause, History }
 import ./game { Game }
+import ./model { Model }
 import ./plot { Plot }
 import ./tree { Den, Tree }
 import ./weather
@@ -30,19 +31,23 @@ fn dig_many_hollows(edit wood: Wood, edit rng: Rng) -> List<Plot> {
   List.filled_by(30, _ => weather.dig_hollows(edit wood, edit rng)).flat_map(plots => plots)
 }
 
-// Returns what was blamed for each missing mate.
-fn audit_blame(seed: u32) -> List<Cause?> {
-  var rng = random.new(seed)
+// A cut in the first year leaves some families stranded.
+fn second_year(seed: u32, edit rng: Rng) -> Game {
   var game = Game.in_wood(roomy_wood(edit rng), random.new(~seed))
-
-  // A cut in the year before leaves some families stranded.
   for plot in rng.sample(game.wood.trees.keys(), rng.below(3)) {
     game.mark(plot) catch _ {}
   }
 
   game.fell_marked()
   _ = game.end_year()
+  game
+}
 
+// Draws a year with far more felling, replanting, boxes, windfall and new hollows than a game would
+// bring together. Returns what was blamed for each missing mate.
+fn audit_blame(seed: u32) -> List<Cause?> {
+  var rng = random.new(seed)
+  game = second_year(seed, edit rng)
   worked = worked_at_random(game.wood, edit rng)
   before_wind = weather.grown(worked)
   blown_down =
@@ -72,3 +77,30 @@ test "the blame for a missing mate agrees with the model in eventful years" {
 }
 
 test "the blame agrees with the model in any such year" (seed: u32) { _ = audit_blame(seed) }
+
+// Ends a quiet year with each tree felled, and with none. Returns how often cutting was blamed.
+fn audit_blame_for_each_cut(seed: u32) -> Int {
+  var rng = random.new(seed), blamed = 0
+  game = second_year(seed, edit rng)
+  spared = Model(game.prospect().quiet_year().spring)
+  for plot in game.wood.trees.keys() {
+    var cut = copy game
+    cut.mark(plot) catch _ { continue }
+    for item in cut.prospect_with_cut().quiet_year().news {
+      :no_litter(:no_mate(cause), _) = item.event else continue
+      if spared.home_of(item.family) is some(home) and spared.has_mate(home) {
+        expect cause == :cutting
+        blamed += 1
+      } else {
+        expect cause is none
+      }
+    }
+  }
+
+  blamed
+}
+
+test "in a quiet year, a cut is blamed just when sparing its tree brings a mate" {
+  set_time_limit(120s)
+  expect List.filled_by(2000, seed => audit_blame_for_each_cut(u32(seed))).sum() >= 100
+}

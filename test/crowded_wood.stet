@@ -55,6 +55,14 @@ fn main() -> u8 {
     }
 
     if not is_quick(game) { return 1 }
+
+    // Once the food and the empty dens have gone, each family tries every place for a box.
+    for den in game.wood.dens() {
+      if game.wood.family_at(den) is none { game.mark(den) }
+    }
+
+    game.fell_marked()
+    if not is_quick(game) { return 1 }
   }
 
   0
