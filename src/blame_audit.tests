@@ -78,7 +78,7 @@ test "the blame for a missing mate agrees with the model in eventful years" {
 
 test "the blame agrees with the model in any such year" (seed: u32) { _ = audit_blame(seed) }
 
-// Ends a quiet year with each tree felled, and with none. Returns how often cutting was blamed.
+// Plays a quiet year with each tree felled, and with none. Returns how often cutting was blamed.
 fn audit_blame_for_each_cut(seed: u32) -> Int {
   var rng = random.new(seed), blamed = 0
   game = second_year(seed, edit rng)

@@ -2,7 +2,7 @@
 import ./cutting { cut_off_dens, is_cut_off, loses }
 import ./game { Game }
 import ./habitat { is_met, sources }
-import ./peril { Peril, perils }
+import ./peril { Peril, lists_perils, peril_at, perils }
 import ./plot { Plot }
 import ./prose { dollars, paragraph, plot_list }
 import ./views { den_title }
@@ -47,7 +47,7 @@ pub fn harms(game: Game) -> Map<Plot, Text> {
 }
 
 fn isolated_dens(game: Game, in_peril: Map<Plot, Peril>) -> List<Plot> {
-  proved require in_peril == perils(game)
+  proved require lists_perils(game, in_peril)
   claim every den: Plot { result.has(den) == is_isolated(game, den) }
 
   cut_off = cut_off_dens(game.wood, game.marked)
@@ -89,14 +89,15 @@ pub spec fn has_new_warning(before: Game, after: Game) -> Bool {
 }
 
 spec fn is_isolated(game: Game, den: Plot) -> Bool {
-  is_cut_off(game.wood, game.marked, den) or perils(game).has(den)
+  is_cut_off(game.wood, game.marked, den) or peril_at(game, den) is not none
 }
 
 // Where the den is, and what it would lose.
 pub spec fn warning_for(game: Game, den: Plot) -> [u8] { " at {den}: " + harm_to(game, den) }
 
 spec fn harm_to(game: Game, den: Plot) -> [u8] {
-  peril = perils(game).get(den) else return loss_of(game, den)
+  opaque
+  peril = peril_at(game, den) else return loss_of(game, den)
   if not is_cut_off(game.wood, game.marked, den) { return words_for(peril) }
   loss_of(game, den) + ", and " + words_for(peril)
 }
@@ -119,7 +120,7 @@ spec fn loss_of(game: Game, den: Plot) -> [u8] {
 }
 
 fn warnings(game: Game, dens: [Plot], in_peril: Map<Plot, Peril>) -> List<Text> {
-  proved require in_peril == perils(game)
+  proved require lists_perils(game, in_peril)
   proved require every den in dens { is_isolated(game, den) }
 
   // Below the heading there's a line for each den, and no other line.
@@ -138,7 +139,7 @@ fn warnings(game: Game, dens: [Plot], in_peril: Map<Plot, Peril>) -> List<Text> 
 }
 
 fn harm(game: Game, den: Plot, peril: Peril?) -> Text {
-  proved require is_isolated(game, den) and peril == perils(game).get(den)
+  proved require is_isolated(game, den) and peril == peril_at(game, den)
   claim result == harm_to(game, den)
 
   match (loss(game, den), peril) {

@@ -263,6 +263,12 @@ fn blame_for_food(history: History, den: Plot) -> Cause? {
 // Returns the den of each family that has food but no mate, with what's to blame for that.
 fn missing_mates(spring: Wood, history: History) -> Map<Plot, Hardship> {
   proved require history.is_consistent()
+  claim every _, hardship in result { hardship is :no_mate(_) }
+  claim every den: Plot {
+    if spring.family_at(den) is some(family) and not family.is_stranded {
+      result.has(den) == not is_met(spring, den, :mate)
+    }
+  }
 
   lonely = by_seniority(spring)
     .filter(((den, family)) => not family.is_stranded and not has_access(spring, den, :mate))
@@ -291,6 +297,9 @@ fn has_mate(spring: Wood, family: Family) -> Bool {
 
 // Returns the wood as it would be before the wind, if no tree had been felled this year.
 fn uncut_wood(history: History) -> Wood {
+  proved require history.is_consistent()
+  claim same_families(history.before_cutting, result)
+
   var wood = weather.grown(history.before_cutting)
   for plot, tree in history.before_wind.trees {
     // No seedling can hold a box, so a tree that has a den is the one that began the year there.

@@ -2,7 +2,7 @@
 import ./ending { last_year, thriving_families }
 import ./families { History, News, count_litters, stranded_means_unfed, willows_per_litter }
 import ./game { Game }
-import ./habitat { same_trees_give_same_food, sources }
+import ./habitat { growth_keeps_food, is_met, same_trees_give_same_food, sources }
 import ./weather
 import ./wood { Wood, same_families }
 
@@ -62,8 +62,16 @@ pub fn Prospect.forecast(self, count: YearCount) -> Forecast {
 pub fn Prospect.quiet_year(self) -> QuietYear {
   claim result.number == @year
 
+  // With no wind, only a family that already lacks food can go hungry.
+  claim every item in result.news {
+    if item.is_about_hunger() {
+      @wood.family_at(item.den) is not none and not is_met(@wood, item.den, :food)
+    }
+  }
+
   var wood = weather.grown(@wood), families_so_far = @families_so_far
   history = History { before_cutting: @wood_at_new_year, before_wind: wood, after_wind: wood }
+  proof growth_keeps_food(@wood, wood)
   moves = families.seek_food(edit wood, history)
   spring = wood
   births = families.breed(edit wood, history)

@@ -3,7 +3,7 @@ import ./area { home_range }
 import ./plot { Plot }
 import ./routes { has_round_trip, routes_are_kept }
 import ./tree { Tree }
-import ./wood { Wood, keeps_trees, same_trees }
+import ./wood { Wood, keeps_or_grows_trees, same_trees }
 
 pub type Need = food | mate
 
@@ -50,4 +50,13 @@ pub proof fn same_trees_give_same_food(a: Wood, b: Wood) {
 
   routes_are_kept(a, b)
   routes_are_kept(b, a)
+}
+
+pub proof fn growth_keeps_food(before: Wood, after: Wood) {
+  require keeps_or_grows_trees(before, after)
+  claim every den: Plot {
+    if is_met(before, den, :food) { is_met(after, den, :food) }
+  }
+
+  routes_are_kept(before, after)
 }

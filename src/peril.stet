@@ -1,6 +1,7 @@
 // What a cut would do to each family if the year ended at once, with no windfall and no new hollow.
 import ./area { linked_area }
-import ./families { has_died_out, has_starved, is_left_hungry }
+import ./families { News, has_died_out, has_starved, is_left_hungry }
+import ./cutting { is_cut_off }
 import ./game { Game }
 import ./habitat { has_access, is_met }
 import ./plot { Plot }
@@ -16,33 +17,61 @@ pub table Peril | words: Str {
 
 // Returns each peril that felling the marked trees would bring, by the family's present den.
 pub fn perils(game: Game) -> Map<Plot, Peril> {
-  claim every den, _ in result { game.wood.family_at(den) is not none }
-  claim every den in game.wood.homes() {
-    (result.get(den) == :starving)
-      == (has_starved(den, game.prospect_with_cut().quiet_year().news)
-        and not has_starved(den, game.prospect().quiet_year().news))
-  }
+  claim lists_perils(game, result)
 
   with_cut = game.prospect_with_cut().quiet_year().news
   without_cut = game.prospect().quiet_year().news
   var found = Map<Plot, Peril>()
-  for den, tree in game.wood.trees {
-    family = tree.family() else continue
-    if has_starved(den, with_cut) and not has_starved(den, without_cut) {
-      found[den] = :starving
-    } else if has_died_out(family, with_cut)
-        and not has_died_out(family, without_cut)
-        and not has_starved(den, without_cut) {
-      found[den] = :dying_out
-    } else if is_left_hungry(den, with_cut)
-        and not has_access(game.wood, den, :food)
-        and has_box_site(game.wood, den)
-        and not has_box_site(game.wood.without(game.marked), den) {
-      found[den] = :trapped
+  for den, _ in game.wood.trees {
+    invariant every plot: Plot {
+      found.get(plot)
+        == if _rest.has(plot) { none } else { judge(game, plot, with_cut, without_cut) }
     }
+
+    if judge(game, den, with_cut, without_cut) is some(peril) { found[den] = peril }
   }
 
   found
+}
+
+// Returns what `perils` has for one den. Specs call this in its place, since an optional result
+// needs no proof that the call returns.
+pub fn peril_at(game: Game, den: Plot) -> Peril? {
+  // A cut that blocks a rescue always isolates the den, if only by taking its food.
+  claim if blocks_rescue(game, den, game.prospect_with_cut().quiet_year().news) {
+    result is not none or is_cut_off(game.wood, game.marked, den)
+  }
+
+  judge(game, den, game.prospect_with_cut().quiet_year().news, game.prospect().quiet_year().news)
+}
+
+fn judge(game: Game, den: Plot, with_cut: [News], without_cut: [News]) -> Peril? {
+  claim if game.wood.family_at(den) is some(family) {
+    (result == :starving) == (has_starved(den, with_cut) and not has_starved(den, without_cut))
+      and (result == :dying_out)
+        == (has_died_out(family, with_cut)
+          and not has_died_out(family, without_cut)
+          and not has_starved(den, without_cut)
+          and result != :starving)
+      and (result == :trapped)
+        == (blocks_rescue(game, den, with_cut)
+          and not is_met(game.wood, den, :food)
+          and result is not some(:starving | :dying_out))
+  } else {
+    result is none
+  }
+
+  family = try game.wood.family_at(den)
+  starves_anyway = has_starved(den, without_cut)
+  dies_anyway = starves_anyway or has_died_out(family, without_cut)
+  if has_starved(den, with_cut) and not starves_anyway { return :starving }
+  if has_died_out(family, with_cut) and not dies_anyway { return :dying_out }
+
+  is_trapped = is_left_hungry(den, with_cut)
+    and not has_access(game.wood, den, :food)
+    and has_box_site(game.wood, den)
+    and not has_box_site(game.wood.without(game.marked), den)
+  if is_trapped { :trapped } else { none }
 }
 
 // Whether a box could go up now that the den's family could escape to, if no rival took it first.
@@ -59,7 +88,48 @@ fn has_box_site(wood: Wood, den: Plot) -> Bool {
   })
 }
 
+pub spec fn lists_perils(game: Game, listed: Map<Plot, Peril>) -> Bool {
+  every den: Plot { listed.get(den) == peril_at(game, den) }
+}
+
 spec fn is_box_site(wood: Wood, den: Plot, site: Plot) -> Bool {
   spring = weather.grown(wood)
   suits_box(wood, site) and is_met(spring, site, :food) and has_route(spring, den, site)
+}
+
+// The cut would leave the den's family stranded or starving, and take its last box site.
+spec fn blocks_rescue(game: Game, den: Plot, with_cut: [News]) -> Bool {
+  is_left_hungry(den, with_cut)
+    and (any site: Plot { is_box_site(game.wood, den, site) })
+    and every site: Plot { not is_box_site(game.wood.without(game.marked), den, site) }
+}
+
+// This is only here to be proved: if the year ends at once, with no windfall and no new hollow,
+// just the families that were warned of a death meet it with the cut and escape it without.
+pub fn deaths_come_as_warned(game: Game, den: Plot) -> Bool {
+  claim result
+
+  peril = peril_at(game, den)
+  family = game.wood.family_at(den) else return peril is none
+
+  var cut = copy game, spared = copy game
+  cut.fell_marked()
+  spared.unmark_all()
+  prove identical(cut.prospect(), game.prospect_with_cut())
+  prove identical(spared.prospect(), game.prospect())
+
+  with_cut = cut.end_year()
+  without_cut = spared.end_year()
+  if not with_cut.blown_down.is_empty() or not with_cut.new_hollows.is_empty() { return true }
+  if not without_cut.blown_down.is_empty() or not without_cut.new_hollows.is_empty() { return true }
+  prove with_cut.news == game.prospect_with_cut().quiet_year().news
+  prove without_cut.news == game.prospect().quiet_year().news
+  prove peril == judge(game, den, with_cut.news, without_cut.news)
+
+  starves = has_starved(den, with_cut.news)
+  dies_out = not starves and has_died_out(family, with_cut.news)
+  starves_anyway = has_starved(den, without_cut.news)
+  would_have_lived = not starves_anyway and not has_died_out(family, without_cut.news)
+  (peril == :starving) == (starves and not starves_anyway)
+    and (peril == :dying_out) == (dies_out and would_have_lived)
 }

@@ -1,6 +1,6 @@
 // Journeys of any number of glides. A way there says nothing about a way back.
 import ./plot { Plot }
-import ./wood { Wood, is_glide, keeps_trees }
+import ./wood { Wood, is_glide, keeps_or_grows_trees }
 
 // Returns the trees on a route with the fewest glides, including both ends.
 pub fn find_route(wood: Wood, from: Plot, to: Plot) -> List<Plot>? {
@@ -85,7 +85,7 @@ pub proof fn route_exists(wood: Wood, route: Route, from: Plot, to: Plot) {
 
 // A route is only lost with a tree.
 pub proof fn routes_are_kept(before: Wood, after: Wood) {
-  require keeps_trees(before, after)
+  require keeps_or_grows_trees(before, after)
   claim every from: Plot {
     every to: Plot {
       if has_route(before, from, to) { has_route(after, from, to) }

@@ -2,7 +2,7 @@
 import random { Rng }
 import ./plot { Plot }
 import ./tree { Den }
-import ./wood { Wood, same_families, same_trees }
+import ./wood { Wood, keeps_or_grows_trees, same_families, same_trees }
 
 const hollow_chance = 0.03
 
@@ -21,7 +21,7 @@ pub fn draw_weather(edit rng: Rng) -> Weather {
 }
 
 pub fn grown(take wood: Wood) -> Wood {
-  claim same_families(old wood, result)
+  claim same_families(old wood, result) and keeps_or_grows_trees(old wood, result)
   claim every plot: Plot { result.trees.has(plot) == (old wood).trees.has(plot) }
 
   for _, edit tree in wood.trees { tree.grow() }

@@ -38,6 +38,8 @@ pub fn Wood.home_of(self, family: Family) -> Plot? {
 
 // Returns a den whose territory includes this plot.
 pub fn Wood.den_near(self, plot: Plot) -> Plot? {
+  claim (result is none) == every den: Plot { not @has_den(den) or den.distance(plot) >= 30 }
+
   @dens().first_where(den => den.distance(plot) < den_spacing)
 }
 
@@ -87,6 +89,17 @@ pub spec fn keeps_trees(before: Wood, after: Wood) -> Bool {
       after.trees.get(plot) is some(tree)
         and tree.species == was.species
         and tree.height == was.height
+    }
+  }
+}
+
+// Each tree still stands, and is no shorter.
+pub spec fn keeps_or_grows_trees(before: Wood, after: Wood) -> Bool {
+  every plot: Plot {
+    if before.trees.get(plot) is some(was) {
+      after.trees.get(plot) is some(tree)
+        and tree.species == was.species
+        and tree.height >= was.height
     }
   }
 }
