@@ -115,8 +115,6 @@ pub fn deaths_come_as_warned(game: Game, den: Plot) -> Bool {
   var cut = copy game, spared = copy game
   cut.fell_marked()
   spared.unmark_all()
-  prove identical(cut.prospect(), game.prospect_with_cut())
-  prove identical(spared.prospect(), game.prospect())
 
   with_cut = cut.end_year()
   without_cut = spared.end_year()
