@@ -1,7 +1,7 @@
 // What a cut would do to each family if the year ended at once, with no windfall and no new hollow.
 import ./area { linked_area }
-import ./families { News, has_died_out, has_starved, is_left_hungry }
 import ./cutting { is_cut_off }
+import ./families { News, has_died_out, has_starved, is_left_hungry }
 import ./game { Game }
 import ./habitat { has_access, is_met }
 import ./plot { Plot }
