@@ -1,10 +1,11 @@
 // Judges each tree as if it alone were added to the marks.
-import ./cut_notice {
-  harms, harms_show_new_warnings, has_new_warning, isolates_no_den, lists_harms,
-}
 import ./cutting { price }
 import ./forecast { Totals, usual_year_count }
 import ./game { Game }
+import ./isolation {
+  Isolation, isolated_dens, isolates_no_den, isolation_of, lists_isolated_dens,
+  no_two_isolations_read_alike, right_words,
+}
 import ./map
 import ./plot { Plot }
 import ./prose { dollars }
@@ -20,7 +21,7 @@ table Sign | badge: Char {
 }
 
 pub fn cruise(game: Game) -> Text {
-  signs = judge_trees(game)
+  signs = tree_signs(game)
   best = best_safe_trees(game, signs).map(plot => "{plot} {dollars(price_at(game, plot))}")
   """
     {map.draw(game.wood, (plot, _) => signs[plot].badge)}
@@ -29,13 +30,13 @@ pub fn cruise(game: Game) -> Text {
     """
 }
 
-fn judge_trees(game: Game) -> Map<Plot, Sign> {
+fn tree_signs(game: Game) -> Map<Plot, Sign> {
   claim every plot: Plot { result.has(plot) == game.wood.trees.has(plot) }
   claim every plot: Plot {
     if result.has(plot) { result[plot] == right_sign(game, plot) }
   }
 
-  known_harms = harms(game)
+  isolated = isolated_dens(game)
   baseline = game.forecast_with_cut(usual_year_count).totals()
   var signs = Map<Plot, Sign>()
   for plot, _ in game.wood.trees {
@@ -43,15 +44,15 @@ fn judge_trees(game: Game) -> Map<Plot, Sign> {
       if signs.has(judged) { signs[judged] == right_sign(game, judged) }
     }
 
-    signs[plot] = judge(game, plot, known_harms, baseline)
+    signs[plot] = sign_for(game, plot, isolated, baseline)
   }
 
   signs
 }
 
-// `known_harms` and `baseline` are what the marks would bring without this tree.
-fn judge(game: Game, plot: Plot, known_harms: Map<Plot, Text>, baseline: Totals) -> Sign {
-  proved require lists_harms(game, known_harms)
+// `isolated` and `baseline` are what the marks would bring without this tree.
+fn sign_for(game: Game, plot: Plot, isolated: Map<Plot, Isolation>, baseline: Totals) -> Sign {
+  proved require lists_isolated_dens(game, isolated)
   proved require baseline == game.forecast_with_cut(usual_year_count).totals()
   claim result == right_sign(game, plot)
 
@@ -59,9 +60,8 @@ fn judge(game: Game, plot: Plot, known_harms: Map<Plot, Text>, baseline: Totals)
   if game.marked.has(plot) { return :marked }
 
   trial = with_mark(game, plot)
-  trial_harms = harms(trial)
-  proof harms_show_new_warnings(game, known_harms, trial, trial_harms)
-  if trial_harms.any((den, harm) => known_harms.get(den) != harm) { return :isolates }
+  proof no_two_isolations_read_alike()
+  if isolated_dens(trial).any((den, how) => isolated.get(den) != how) { return :isolates }
 
   totals = trial.forecast_with_cut(usual_year_count).totals()
   is_worse = totals.litters < baseline.litters or totals.thriving < baseline.thriving
@@ -84,12 +84,20 @@ fn price_at(game: Game, plot: Plot) -> Int { price(game.wood.trees[plot].height,
 spec fn right_sign(game: Game, plot: Plot) -> Sign {
   if game.wood.family_at(plot) is not none { return :family }
   if game.marked.has(plot) { return :marked }
-  if has_new_warning(game, with_mark(game, plot)) { return :isolates }
+  if has_new_den_line(game, with_mark(game, plot)) { return :isolates }
 
   before = game.forecast_with_cut(5).totals()
   after = with_mark(game, plot).forecast_with_cut(5).totals()
   is_no_worse = after.litters >= before.litters and after.thriving >= before.thriving
   if is_no_worse { :safe } else { :costs }
+}
+
+// The question for `after` has a line for an isolated den that the one for `before` lacks.
+spec fn has_new_den_line(before: Game, after: Game) -> Bool {
+  any den: Plot {
+    isolation_of(after, den) is some(now)
+      and not (isolation_of(before, den) is some(was) and right_words(was) == right_words(now))
+  }
 }
 
 // If the marks isolate no den, they still don't after one more that's shown as + or -.

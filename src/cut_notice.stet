@@ -1,20 +1,21 @@
 // What the player is told before a cut is confirmed.
-import ./cutting { cut_off_dens, is_cut_off, loses }
 import ./game { Game }
-import ./habitat { is_met, sources }
-import ./peril { Peril, lists_perils, peril_at, perils }
+import ./habitat { sources }
+import ./isolation {
+  Isolation, isolated_dens, isolates_no_den, isolation_of, lists_isolated_dens, right_words,
+}
 import ./plot { Plot }
 import ./prose { dollars, paragraph, plot_list }
 import ./views { den_title }
 
 pub fn question(game: Game) -> Text {
   claim every den: Plot {
-    if is_isolated(game, den) { result.contains(warning_for(game, den)) }
+    if isolation_of(game, den) is some(how) { result.contains(end_of_line(den, how)) }
   }
 
-  in_peril = perils(game)
-  dens = isolated_dens(game, in_peril)
-  lines = warnings(game, dens, in_peril) + lesser_losses(game, dens)
+  isolated = isolated_dens(game)
+  lines = isolation_lines(game, isolated) + lesser_loss_lines(game, isolated)
+  prove every den, how in isolated { lines.join("\n").contains(end_of_line(den, how)) }
   "{offer(game)}\n{lines.join("\n")}\nCut? (yes/no)"
 }
 
@@ -28,146 +29,36 @@ pub fn offer(game: Game) -> Text {
 pub fn warning(game: Game) -> Text? {
   claim (result is none) == isolates_no_den(game)
   claim every den: Plot {
-    if is_isolated(game, den) {
-      result is some(text) and text.contains(warning_for(game, den))
+    if isolation_of(game, den) is some(how) {
+      result is some(text) and text.contains(end_of_line(den, how))
     }
   }
 
-  in_peril = perils(game)
-  dens = isolated_dens(game, in_peril)
-  if dens.is_empty() { none } else { warnings(game, dens, in_peril).join("\n") }
+  isolated = isolated_dens(game)
+  if isolated.is_empty() { none } else { isolation_lines(game, isolated).join("\n") }
 }
 
-// Returns the question's words for each den that the cut would isolate.
-pub fn harms(game: Game) -> Map<Plot, Text> {
-  claim lists_harms(game, result)
-
-  in_peril = perils(game)
-  Map.of(isolated_dens(game, in_peril), den => (den, harm(game, den, in_peril.get(den))))
-}
-
-fn isolated_dens(game: Game, in_peril: Map<Plot, Peril>) -> List<Plot> {
-  proved require lists_perils(game, in_peril)
-  claim every den: Plot { result.has(den) == is_isolated(game, den) }
-
-  cut_off = cut_off_dens(game.wood, game.marked)
-  game.wood.dens().filter(den => cut_off.has(den) or in_peril.has(den))
-}
-
-pub proof fn no_marks_isolate_no_den(game: Game) {
-  require game.marked.is_empty()
-  claim isolates_no_den(game)
-}
-
-pub proof fn harms_show_new_warnings(
-  before: Game,
-  known: Map<Plot, Text>,
-  after: Game,
-  found: Map<Plot, Text>,
-) {
-  require lists_harms(before, known), lists_harms(after, found)
-  claim has_new_warning(before, after) == found.any((den, words) => known.get(den) != words)
-}
-
-pub spec fn lists_harms(game: Game, listed: Map<Plot, Text>) -> Bool {
-  every den: Plot {
-    listed.has(den) == is_isolated(game, den)
-      and (not listed.has(den) or listed[den] == harm_to(game, den))
-  }
-}
-
-pub spec fn isolates_no_den(game: Game) -> Bool {
-  every den: Plot { not is_isolated(game, den) }
-}
-
-// The question for `after` has a line for an isolated den that the one for `before` lacks.
-pub spec fn has_new_warning(before: Game, after: Game) -> Bool {
-  any den: Plot {
-    is_isolated(after, den)
-      and (not is_isolated(before, den) or harm_to(before, den) != harm_to(after, den))
-  }
-}
-
-spec fn is_isolated(game: Game, den: Plot) -> Bool {
-  is_cut_off(game.wood, game.marked, den) or peril_at(game, den) is not none
-}
-
-// Where the den is, and what it would lose.
-pub spec fn warning_for(game: Game, den: Plot) -> [u8] { " at {den}: " + harm_to(game, den) }
-
-spec fn harm_to(game: Game, den: Plot) -> [u8] {
-  opaque
-  peril = peril_at(game, den) else return loss_of(game, den)
-  if not is_cut_off(game.wood, game.marked, den) { return words_for(peril) }
-  loss_of(game, den) + ", and " + words_for(peril)
-}
-
-spec fn words_for(peril: Peril) -> [u8] {
-  match peril {
-    :starving => "would starve this year"
-    :dying_out => "would die out this year"
-    :trapped => "could no longer escape to a new box"
-  }
-}
-
-spec fn loss_of(game: Game, den: Plot) -> [u8] {
-  after = game.wood.without(game.marked)
-  keeps_food = is_met(after, den, :food) or not is_met(game.wood, den, :food)
-  keeps_mate = is_met(after, den, :mate) or not is_met(game.wood, den, :mate)
-  if not after.trees.has(den) { return "felled with its tree" }
-  if keeps_mate { return "no round trip to food" }
-  if keeps_food { "no round trip to a mate" } else { "no round trip to food or to a mate" }
-}
-
-fn warnings(game: Game, dens: [Plot], in_peril: Map<Plot, Peril>) -> List<Text> {
-  proved require lists_perils(game, in_peril)
-  proved require every den in dens { is_isolated(game, den) }
+fn isolation_lines(game: Game, isolated: Map<Plot, Isolation>) -> List<Text> {
+  proved require lists_isolated_dens(game, isolated)
 
   // Below the heading there's a line for each den, and no other line.
-  claim result.size == 1 + dens.size
-  claim every i, den in dens { result[1 + i].ends_with(warning_for(game, den)) }
-  claim (result[0] == "No den would be isolated.") == dens.is_empty()
+  claim result.size == 1 + isolated.size
+  claim every i, den in isolated.keys() { result[1 + i].ends_with(end_of_line(den, isolated[den])) }
+  claim (result[0] == "No den would be isolated.") == isolated.is_empty()
 
-  if dens.is_empty() { return ["No den would be isolated."] }
+  if isolated.is_empty() { return ["No den would be isolated."] }
 
-  var lines: List<Text> = ["WARNING: this would isolate {dens.size.with_noun("den")}."]
-  for den in dens {
-    lines.push("  {den_title(game.wood, den)}: {harm(game, den, in_peril.get(den))}")
+  // A den's line is never wrapped, though one with both a loss and a peril may be too wide.
+  var lines: List<Text> = ["WARNING: this would isolate {isolated.size.with_noun("den")}."]
+  for den in isolated.keys() {
+    lines.push("  {den_title(game.wood, den)}: {isolated[den].words()}")
   }
 
   lines
 }
 
-fn harm(game: Game, den: Plot, peril: Peril?) -> Text {
-  proved require is_isolated(game, den) and peril == peril_at(game, den)
-  claim result == harm_to(game, den)
-
-  match (loss(game, den), peril) {
-    (some(lost), some(danger)) => "{lost}, and {danger.words}"
-    (some(lost), none) => lost
-    (none, some(danger)) => danger.words
-    (none, none) => panic("an isolated den has lost something")
-  }
-}
-
-// Returns what the den would lose in the wood as it stands.
-fn loss(game: Game, den: Plot) -> Str? {
-  proved require game.wood.has_den(den)
-  claim (result is not none) == is_cut_off(game.wood, game.marked, den)
-  claim if result is some(lost) { lost == loss_of(game, den) }
-
-  if game.marked.has(den) { return "felled with its tree" }
-  after = game.wood.without(game.marked)
-  match (loses(game.wood, after, den, :food), loses(game.wood, after, den, :mate)) {
-    (true, true) => "no round trip to food or to a mate"
-    (true, false) => "no round trip to food"
-    (false, true) => "no round trip to a mate"
-    (false, false) => none
-  }
-}
-
 // A cut can cost litters without isolating anyone, as when it splits the colony in two.
-fn lesser_losses(game: Game, isolated: [Plot]) -> List<Text> {
+fn lesser_loss_lines(game: Game, isolated: Map<Plot, Isolation>) -> List<Text> {
   after = game.wood.without(game.marked)
   lines = game.wood.homes().filter(den => not isolated.has(den)).filter_map(den => {
     willows = (sources(game.wood, den, :food).size, sources(after, den, :food).size)
@@ -180,3 +71,6 @@ fn lesser_losses(game: Game, isolated: [Plot]) -> List<Text> {
 
   if lines.is_empty() { [] } else { ["Some families would have less within reach."] + lines }
 }
+
+// An isolated den's line ends with where it is, and what the cut would do to it.
+spec fn end_of_line(den: Plot, how: Isolation) -> [u8] { " at {den}: " + right_words(how) }

@@ -1,7 +1,7 @@
 import ./drawings { drawn, plots }
 
-fn isolated_by(drawing: Str, marked: Str) -> List<Plot> {
-  cut_off_dens(drawn(drawing), Set.of(plots(marked)))
+fn cut_off_by(drawing: Str, marked: Str) -> List<Plot> {
+  cut_off_dens(drawn(drawing), Set.of(plots(marked))).keys()
 }
 
 test "a tree three times as tall fetches 27 times as much" {
@@ -10,23 +10,23 @@ test "a tree three times as tall fetches 27 times as much" {
 }
 
 test "a cut that only takes the way back isolates the den" {
-  expect isolated_by("Y24@ . *12 ^30", "D1") == plots("A1")
+  expect cut_off_by("Y24@ . *12 ^30", "D1") == plots("A1")
 }
 
 test "two cuts that are each harmless can isolate a den together" {
   drawing = "Y24@ ^15 *15\n. ^15 ."
-  expect isolated_by(drawing, "B1").is_empty() and isolated_by(drawing, "B2").is_empty()
-  expect isolated_by(drawing, "B1 B2") == plots("A1")
+  expect cut_off_by(drawing, "B1").is_empty() and cut_off_by(drawing, "B2").is_empty()
+  expect cut_off_by(drawing, "B1 B2") == plots("A1")
 }
 
 test "a cut between two families isolates both, though both still have food" {
-  expect isolated_by("*10 Y20@ . ^20 . Y20@ *10", "D1") == plots("B1 F1")
+  expect cut_off_by("*10 Y20@ . ^20 . Y20@ *10", "D1") == plots("B1 F1")
 }
 
 test "an empty den is named too, whether it's cut off or felled" {
-  expect isolated_by("^10o ^10 *10", each("A1", "B1", "C1")) == plots("A1")
+  expect cut_off_by("^10o ^10 *10", each("A1", "B1", "C1")) == plots("A1")
 }
 
 test "a cut isn't blamed for a den that had nothing to lose" {
-  expect isolated_by("Y20@ ^10 . . . *10", "B1").is_empty()
+  expect cut_off_by("Y20@ ^10 . . . *10", "B1").is_empty()
 }

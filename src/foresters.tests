@@ -1,8 +1,7 @@
 // Simple players for the tests. Each does one year's work, short of ending the year.
-import ./cutting { cut_off_dens }
 import ./game { Game, box_cost, living_cost, seedling_cost, seedlings_per_year }
 import ./habitat { has_access }
-import ./peril { perils }
+import ./isolation { isolated_dens }
 import ./plot { Plot, all_plots }
 import ./tree { Species }
 
@@ -37,14 +36,10 @@ fn earn(edit game: Game, target: Int, heeds_warnings: Bool) {
     if game.cash() + game.quote() >= target { break }
     if heeds_warnings and not game.wood.trees[plot].can_hold_box() { continue }
     game.mark(plot) catch _ { continue }
-    if heeds_warnings and is_warned_against(game) { game.unmark(plot) }
+    if heeds_warnings and not isolated_dens(game).is_empty() { game.unmark(plot) }
   }
 
   game.fell_marked()
-}
-
-fn is_warned_against(game: Game) -> Bool {
-  not cut_off_dens(game.wood, game.marked).is_empty() or not perils(game).is_empty()
 }
 
 fn plant_for_squirrels(edit game: Game) {

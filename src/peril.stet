@@ -17,7 +17,7 @@ pub table Peril | words: Str {
 
 // Returns each peril that felling the marked trees would bring, by the family's present den.
 pub fn perils(game: Game) -> Map<Plot, Peril> {
-  claim lists_perils(game, result)
+  claim every den: Plot { result.get(den) == peril_at(game, den) }
 
   with_cut = game.prospect_with_cut().quiet_year().news
   without_cut = game.prospect().quiet_year().news
@@ -25,10 +25,10 @@ pub fn perils(game: Game) -> Map<Plot, Peril> {
   for den, _ in game.wood.trees {
     invariant every plot: Plot {
       found.get(plot)
-        == if _rest.has(plot) { none } else { judge(game, plot, with_cut, without_cut) }
+        == if _rest.has(plot) { none } else { peril_in_news(game, plot, with_cut, without_cut) }
     }
 
-    if judge(game, den, with_cut, without_cut) is some(peril) { found[den] = peril }
+    if peril_in_news(game, den, with_cut, without_cut) is some(peril) { found[den] = peril }
   }
 
   found
@@ -42,10 +42,16 @@ pub fn peril_at(game: Game, den: Plot) -> Peril? {
     result is not none or is_cut_off(game.wood, game.marked, den)
   }
 
-  judge(game, den, game.prospect_with_cut().quiet_year().news, game.prospect().quiet_year().news)
+  peril_in_news(
+    game,
+    den,
+    game.prospect_with_cut().quiet_year().news,
+    game.prospect().quiet_year().news,
+  )
 }
 
-fn judge(game: Game, den: Plot, with_cut: [News], without_cut: [News]) -> Peril? {
+// Compares the news of the year with the cut and without it, for the family in this den.
+fn peril_in_news(game: Game, den: Plot, with_cut: [News], without_cut: [News]) -> Peril? {
   claim if game.wood.family_at(den) is some(family) {
     (result == :starving) == (has_starved(den, with_cut) and not has_starved(den, without_cut))
       and (result == :dying_out)
@@ -88,10 +94,6 @@ fn has_box_site(wood: Wood, den: Plot) -> Bool {
   })
 }
 
-pub spec fn lists_perils(game: Game, listed: Map<Plot, Peril>) -> Bool {
-  every den: Plot { listed.get(den) == peril_at(game, den) }
-}
-
 spec fn is_box_site(wood: Wood, den: Plot, site: Plot) -> Bool {
   spring = weather.grown(wood)
   suits_box(wood, site) and is_met(spring, site, :food) and has_route(spring, den, site)
@@ -122,7 +124,7 @@ pub fn deaths_come_as_warned(game: Game, den: Plot) -> Bool {
   if not without_cut.blown_down.is_empty() or not without_cut.new_hollows.is_empty() { return true }
   prove with_cut.news == game.prospect_with_cut().quiet_year().news
   prove without_cut.news == game.prospect().quiet_year().news
-  prove peril == judge(game, den, with_cut.news, without_cut.news)
+  prove peril == peril_in_news(game, den, with_cut.news, without_cut.news)
 
   starves = has_starved(den, with_cut.news)
   dies_out = not starves and has_died_out(family, with_cut.news)

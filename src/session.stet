@@ -2,9 +2,10 @@
 import ./briefing
 import ./command { Command }
 import ./cruise { cruise }
-import ./cut_notice { isolates_no_den }
+import ./cut_notice
 import ./ending { ending, farewell, goal_families, last_year, thriving_families }
 import ./game { Game, Refusal, living_cost }
+import ./isolation { isolates_no_den }
 import ./map
 import ./outlook { outlook }
 import ./plot { Plot }
