@@ -2,7 +2,7 @@
 import random { Rng }
 import ./cut_notice
 import ./ending { ending }
-import ./families { Cause, Event, News }
+import ./family_news { Cause, Event, News }
 import ./foresters { Forester }
 import ./game { Game }
 import ./model { Model }

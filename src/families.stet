@@ -2,8 +2,10 @@
 import random { Rng }
 import ./area { linked_area }
 import ./cutting { loses }
+import ./family_news { Cause, Event, Hardship, News, is_named, is_reported_dead }
 import ./habitat { has_access, is_met, same_trees_give_same_food, sources }
 import ./plot { Plot }
+import ./risk { is_at_risk, is_on_last_chance, is_warned }
 import ./routes { has_route }
 import ./tree { Den, Family, max_barren_years }
 import ./weather
@@ -13,23 +15,6 @@ pub const willows_per_litter = 2
 
 // The wood at three points in the year, which show what's to blame for a loss.
 pub data History { before_cutting: Wood, before_wind: Wood, after_wind: Wood }
-
-pub type Cause = cutting | windfall
-
-// A line of the survey. `den` is where the family was when it happened.
-pub data News { family: Family, den: Plot, event: Event }
-
-// `years_left` is how many more years without a litter it would take for the family to die out.
-pub type Event =
-  | stranded(Cause, years_left: Size)
-  | escaped(Cause?, to: Plot)  // There's no cause if only last year is to blame.
-  | starved
-  | litter
-  | no_litter(Hardship, years_left: Size)
-  | died_out(Hardship)
-  | settled(parent: Family)
-
-pub type Hardship = no_mate(Cause?) | too_few_willows(short: Size)
 
 // A family with no usable food moves house if it can. If it can't, its stores last one winter.
 pub fn seek_food(edit wood: Wood, history: History) -> List<News> {
@@ -128,19 +113,6 @@ pub fn seek_food(edit wood: Wood, history: History) -> List<News> {
   news
 }
 
-pub fn has_starved(den: Plot, news: [News]) -> Bool {
-  news.any(item => item.den == den and item.event == :starved)
-}
-
-// This goes by the family, which may have escaped to another den first.
-pub fn has_died_out(family: Family, news: [News]) -> Bool {
-  news.any(item => item.family.number == family.number and item.event is :died_out(_))
-}
-
-pub fn is_left_hungry(den: Plot, news: [News]) -> Bool {
-  news.any(item => item.den == den and item.event is :stranded(_, _) | :starved)
-}
-
 // Each family that isn't stranded tries for a litter. Older families choose their willows first.
 pub fn breed(edit wood: Wood, history: History) -> List<News> {
   proved require history.is_consistent()
@@ -210,8 +182,6 @@ pub fn draw_litter_sizes(births: [News], edit rng: Rng) -> Map<Plot, Size> {
 
   sizes
 }
-
-pub fn count_litters(news: [News]) -> Size { news.count(item => item.event == :litter) }
 
 fn go_without_litter(edit wood: Wood, den: Plot, family: Family, hardship: Hardship) -> Event {
   barren_years = family.barren_years + 1
@@ -366,18 +336,6 @@ pub spec fn History.is_consistent(self) -> Bool {
     and stranded_means_unfed(@before_cutting, @before_cutting)
 }
 
-pub spec fn News.is_about_hunger(self) -> Bool {
-  @event is :stranded(_, _) | :escaped(_, _) | :starved
-}
-
-pub spec fn News.lacks_mate(self) -> Bool {
-  @event is :no_litter(:no_mate(_), _) | :died_out(:no_mate(_))
-}
-
-spec fn is_named(family: Family, den: Plot, news: [News]) -> Bool {
-  any item in news { item.den == den and item.family == family }
-}
-
 // If the den had a family in `before`, and has no food in `after`, then the news says so.
 pub spec fn is_named_if_unfed(before: Wood, den: Plot, after: Wood, news: [News]) -> Bool {
   family = before.family_at(den) else return true
@@ -405,43 +363,6 @@ pub spec fn is_true_of_food(before: Wood, item: News, history: History) -> Bool 
       :starved => not is_met(history.before_cutting, item.den, :food)
       else => false
     }
-}
-
-// The family could be gone after one more year.
-pub spec fn is_at_risk(family: Family) -> Bool { family.is_stranded or is_on_last_chance(family) }
-
-pub spec fn is_on_last_chance(family: Family) -> Bool {
-  family.barren_years + 1 >= max_barren_years
-}
-
-pub spec fn nobody_is_at_risk(wood: Wood) -> Bool {
-  every den: Plot {
-    if wood.family_at(den) is some(family) { not is_at_risk(family) }
-  }
-}
-
-// The news warns of each way that next year could take the family.
-pub spec fn is_warned(family: Family, news: [News]) -> Bool {
-  (not family.is_stranded or is_warned_of_starving(family, news))
-    and (not is_on_last_chance(family) or is_warned_of_dying_out(family, news))
-}
-
-pub spec fn is_warned_of_starving(family: Family, news: [News]) -> Bool {
-  any item in news {
-    item.family.number == family.number and item.event is :stranded(_, _)
-  }
-}
-
-pub spec fn is_warned_of_dying_out(family: Family, news: [News]) -> Bool {
-  any item in news {
-    item.family.number == family.number and item.event is :no_litter(_, 1) | :stranded(_, 1)
-  }
-}
-
-pub spec fn is_reported_dead(family: Family, news: [News]) -> Bool {
-  any item in news {
-    item.family.number == family.number and item.event is :starved | :died_out(_)
-  }
 }
 
 // The family lives in this den, and is as it was, but for being stranded or not.

@@ -1,14 +1,15 @@
 // The state of a game, and what the player can do to it.
 import random { Rng }
 import ./cutting { Market, price }
-import ./families {
-  History, News, is_named_if_unfed, is_on_last_chance, is_reported_dead, is_true_of_food, is_warned,
-  is_warned_of_dying_out, is_warned_of_starving, nobody_is_at_risk, stranded_means_unfed,
-}
+import ./families { History, is_named_if_unfed, is_true_of_food, stranded_means_unfed }
+import ./family_news { News, is_reported_dead }
 import ./forecast { Forecast, Prospect, YearCount }
 import ./habitat { same_trees_give_same_food }
 import ./landscape
 import ./plot { Plot }
+import ./risk {
+  is_on_last_chance, is_warned, is_warned_of_dying_out, is_warned_of_starving, nobody_is_at_risk,
+}
 import ./survey { Accounts, Survey }
 import ./tree { Den, Species, Tree }
 import ./weather

@@ -1,9 +1,10 @@
 // Makes the woodlot that a game starts with.
 import random { Rng }
 import ./cutting { price }
-import ./families { nobody_is_at_risk, stranded_means_unfed }
+import ./families { stranded_means_unfed }
 import ./habitat { has_access, is_met, sources }
 import ./plot { Plot, all_plots, row_count }
+import ./risk { nobody_is_at_risk }
 import ./routes { can_reach_and_return }
 import ./tree { Den, Family, Tree }
 import ./wood { Wood }

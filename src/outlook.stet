@@ -1,5 +1,5 @@
 // How a forecast reads.
-import ./families { Event, Hardship }
+import ./family_news { Event, Hardship }
 import ./forecast { QuietYear, Totals, YearCount }
 import ./game { Game }
 import ./survey { family_heading }

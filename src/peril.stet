@@ -1,11 +1,12 @@
 // What a cut would do to each family if the year ended at once, with no windfall and no new hollow.
 import ./area { linked_area }
 import ./cutting { is_cut_off }
-import ./families { News, has_died_out, has_starved, is_left_hungry }
+import ./family_news { News }
 import ./game { Game }
 import ./habitat { has_access, is_met }
 import ./plot { Plot }
 import ./routes { has_route }
+import ./tree { Family }
 import ./weather
 import ./wood { Wood, suits_box }
 
@@ -78,6 +79,19 @@ fn peril_in_news(game: Game, den: Plot, with_cut: [News], without_cut: [News]) -
     and has_box_site(game.wood, den)
     and not has_box_site(game.wood.without(game.marked), den)
   if is_trapped { :trapped } else { none }
+}
+
+fn has_starved(den: Plot, news: [News]) -> Bool {
+  news.any(item => item.den == den and item.event == :starved)
+}
+
+// This goes by the family, which may have escaped to another den first.
+fn has_died_out(family: Family, news: [News]) -> Bool {
+  news.any(item => item.family.number == family.number and item.event is :died_out(_))
+}
+
+fn is_left_hungry(den: Plot, news: [News]) -> Bool {
+  news.any(item => item.den == den and item.event is :stranded(_, _) | :starved)
 }
 
 // Whether a box could go up now that the den's family could escape to, if no rival took it first.

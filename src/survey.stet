@@ -1,5 +1,5 @@
 // The annual survey, and how it reads.
-import ./families { Cause, Hardship, News, count_litters }
+import ./family_news { Cause, Hardship, News, count_litters }
 import ./plot { Plot }
 import ./prose { dollars, paragraph, plot_list }
 import ./weather { Weather }

@@ -1,5 +1,5 @@
 import ./drawings { at, plots }
-import ./families { Event }
+import ./family_news { Event }
 import ./tree { Family }
 
 fn news(number: Size, den: Str, event: Event) -> News {

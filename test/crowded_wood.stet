@@ -1,10 +1,10 @@
 // Times a cruise in woods with a tree on every plot, which is more than any game can plant.
 import random
 import /src/cruise { cruise }
-import /src/families { nobody_is_at_risk }
 import /src/game { Game }
 import /src/habitat { has_access }
 import /src/plot { all_plots }
+import /src/risk { nobody_is_at_risk }
 import /src/tree { Den, Family, Tree }
 import /src/wood { Wood }
 
