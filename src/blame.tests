@@ -1,5 +1,61 @@
-// What the survey blames for a missing mate, in real woodlots.
+import ./drawings { at, drawn }
 import ./playing { after_typing }
+import ./seasons { after_seeking_food, year_in, year_of_first_family }
+
+test "the blame goes to whatever took the last route" {
+  wood = drawn("Y24@ ^15 *15 . ^10\n. ^15")
+  expect after_seeking_food(year_in(wood, cut: "B1 B2", blown: "E1")).1 == [:stranded(:cutting, 4)]
+  expect after_seeking_food(year_in(wood, cut: "B1", blown: "B2")).1 == [:stranded(:windfall, 4)]
+  expect after_seeking_food(year_in(wood, cut: "B1", blown: "E1")).1.is_empty()
+}
+
+test "a family that escapes isn't its own lost mate" {
+  wood = drawn("^30@ ^10 ^10 ^10o *10")
+  expect year_of_first_family(year_in(wood, cut: "B1"))
+    == [:escaped(:cutting, at("D1")), :no_litter(:no_mate(none), 3)]
+  expect year_of_first_family(year_in(wood, blown: "B1"))
+    == [:escaped(:windfall, at("D1")), :no_litter(:no_mate(none), 3)]
+}
+
+test "a family that leaves its mate behind is stranded from it by whatever drove it out" {
+  wood = drawn("*10 ^30@ . . ^10o *10\n. ^10@")
+  expect year_of_first_family(year_in(wood, cut: "A1"))
+    == [:escaped(:cutting, at("E1")), :no_litter(:no_mate(:cutting), 3)]
+  expect year_of_first_family(year_in(wood, blown: "A1"))
+    == [:escaped(:windfall, at("E1")), :no_litter(:no_mate(:windfall), 3)]
+}
+
+test "windfall is blamed if it took the mate that a family would have found at its refuge" {
+  wood = drawn("*10 ^30@ . . ^10o *10 ^10 ^10@\n. ^10@")
+  expect year_of_first_family(year_in(wood, cut: "A1", blown: "G1"))
+    == [:escaped(:cutting, at("E1")), :no_litter(:no_mate(:windfall), 3)]
+}
+
+test "windfall isn't blamed for a mate that a family would have left behind anyway" {
+  wood = drawn("*10 ^30@ . . ^10o *10\n. ^10\n. ^10@")
+  expect year_of_first_family(year_in(wood, cut: "A1", blown: "B2"))
+    == [:escaped(:cutting, at("E1")), :no_litter(:no_mate(:cutting), 3)]
+}
+
+test "this year isn't blamed when families that were stranded last year part" {
+  var wood = after_seeking_food(year_in(drawn("*10 ^30@ . . ^10o *8\n. ^10@"), cut: "A1")).0
+  wood.trees[at("F1")].grow()
+  expect year_of_first_family(year_in(wood))
+    == [:escaped(none, at("E1")), :no_litter(:no_mate(none), 3)]
+}
+
+test "windfall isn't blamed when a family leaves its mate for a new hollow" {
+  var history = year_in(drawn("*10 ^30@ . . Y20 *10\n. ^10@"), cut: "A1")
+  history.after_wind.trees[at("E1")].den = Den { kind: :hollow }
+  expect year_of_first_family(history)
+    == [:escaped(:cutting, at("E1")), :no_litter(:no_mate(:cutting), 3)]
+}
+
+test "windfall is blamed if it kept away a mate that a lone family had never had" {
+  wood = drawn("*10 ^10@ ^10o . . ^30@ *10")
+  expect year_of_first_family(year_in(wood, cut: "G1", blown: "C1"))
+    == [:no_litter(:no_mate(:windfall), 3)]
+}
 
 // Types the lines, each of which ends at a semicolon, and then ends the year.
 fn survey_after(seed: u32, lines: Str) -> Text {

@@ -2,7 +2,8 @@
 // without the cut.
 import random { Rng }
 import ./audit { Year, roomy_wood }
-import ./families { History }
+import ./blame { History }
+import ./families
 import ./family_news { Cause }
 import ./game { Game }
 import ./model { Model }

@@ -1,20 +1,16 @@
 // The squirrels' year: finding food, breeding and leaving home.
 import random { Rng }
 import ./area { linked_area }
-import ./cutting { loses }
+import ./blame { History, blame_for_food, missing_mates }
 import ./family_news { Cause, Event, Hardship, News, is_named, is_reported_dead }
 import ./habitat { has_access, is_met, same_trees_give_same_food, sources }
 import ./plot { Plot }
 import ./risk { is_at_risk, is_on_last_chance, is_warned }
 import ./routes { has_route }
-import ./tree { Den, Family, max_barren_years }
-import ./weather
-import ./wood { Wood, same_families, same_trees }
+import ./tree { Family, max_barren_years }
+import ./wood { Wood, same_trees }
 
 pub const willows_per_litter = 2
-
-// The wood at three points in the year, which show what's to blame for a loss.
-pub data History { before_cutting: Wood, before_wind: Wood, after_wind: Wood }
 
 // A family with no usable food moves house if it can. If it can't, its stores last one winter.
 pub fn seek_food(edit wood: Wood, history: History) -> List<News> {
@@ -114,6 +110,7 @@ pub fn seek_food(edit wood: Wood, history: History) -> List<News> {
 }
 
 // Each family that isn't stranded tries for a litter. Older families choose their willows first.
+// If a family has no mate, `missing_mates` replays two supposed years to find what's to blame.
 pub fn breed(edit wood: Wood, history: History) -> List<News> {
   proved require history.is_consistent()
   proved require stranded_means_unfed(wood, history.after_wind)
@@ -223,75 +220,6 @@ pub fn disperse(edit wood: Wood, births: [News], edit families_so_far: Size) -> 
   news
 }
 
-// Returns what took the den's last round trip to food, if that happened this year.
-fn blame_for_food(history: History, den: Plot) -> Cause? {
-  if loses(history.before_wind, history.after_wind, den, :food) { return :windfall }
-  if loses(history.before_cutting, history.before_wind, den, :food) { return :cutting }
-  none
-}
-
-// Returns the den of each family that has food but no mate, with what's to blame for that.
-fn missing_mates(spring: Wood, history: History) -> Map<Plot, Hardship> {
-  proved require history.is_consistent()
-  claim every _, hardship in result { hardship is :no_mate(_) }
-  claim every den: Plot {
-    if spring.family_at(den) is some(family) and not family.is_stranded {
-      result.has(den) == not is_met(spring, den, :mate)
-    }
-  }
-
-  lonely = by_seniority(spring)
-    .filter(((den, family)) => not family.is_stranded and not has_access(spring, den, :mate))
-  if lonely.is_empty() { return Map() }  // That spares a cruise most of the supposed years.
-
-  calm_spring = supposed_spring(history, history.before_wind)
-  uncut_spring = supposed_spring(history, uncut_wood(history))
-  var missing = Map<Plot, Hardship>()
-  for (den, family) in lonely {
-    missing[den] = :no_mate(blame_for_mate(calm_spring, uncut_spring, family))
-  }
-
-  missing
-}
-
-fn blame_for_mate(calm_spring: Wood, uncut_spring: Wood, family: Family) -> Cause? {
-  if has_mate(calm_spring, family) { return :windfall }
-  if has_mate(uncut_spring, family) { return :cutting }
-  none
-}
-
-// The family may have moved house, or starved, so this asks about the den that it has in this wood.
-fn has_mate(spring: Wood, family: Family) -> Bool {
-  spring.home_of(family) is some(home) and has_access(spring, home, :mate)
-}
-
-// Returns the wood as it would be before the wind, if no tree had been felled this year.
-fn uncut_wood(history: History) -> Wood {
-  proved require history.is_consistent()
-  claim same_families(history.before_cutting, result)
-
-  var wood = weather.grown(history.before_cutting)
-  for plot, tree in history.before_wind.trees {
-    // No seedling can hold a box, so a tree that has a den is the one that began the year there.
-    if tree.den is not none or not wood.trees.has(plot) { wood.trees[plot] = tree }
-  }
-
-  wood
-}
-
-// Returns the wood after the escapes, if it had grown like this and no tree had blown down.
-fn supposed_spring(history: History, take wood: Wood) -> Wood {
-  proved require history.is_consistent() and same_families(history.before_cutting, wood)
-
-  for hollow in history.after_wind.dens().filter(den => not history.before_wind.has_den(den)) {
-    if wood.den_near(hollow) is none { wood.trees[hollow].den = Den { kind: :hollow } }
-  }
-
-  calm_year = History { ..history, before_wind: wood, after_wind: wood }
-  _ = seek_food(edit wood, calm_year)
-  wood
-}
-
 // Returns the nearest empty den that has food. Moving house needs no way back.
 fn new_home(wood: Wood, from: Plot) -> Plot? {
   claim if result is some(home) {
@@ -305,7 +233,7 @@ fn new_home(wood: Wood, from: Plot) -> Plot? {
     .min_by(den => from.distance(den))
 }
 
-fn by_seniority(wood: Wood) -> List<(Plot, Family)> {
+pub fn by_seniority(wood: Wood) -> List<(Plot, Family)> {
   claim are_at_home(wood, result, 0)
   claim every den: Plot {
     wood.family_at(den) is none or any i in 0..result.size { result[i].0 == den }
@@ -327,13 +255,6 @@ pub spec fn stranded_means_unfed(wood: Wood, surveyed: Wood) -> Bool {
       family.is_stranded == not is_met(surveyed, den, :food)
     }
   }
-}
-
-// Neither the saw nor the wind took a family, and only the stranded ones began without food.
-pub spec fn History.is_consistent(self) -> Bool {
-  same_families(@before_cutting, @before_wind)
-    and same_families(@before_wind, @after_wind)
-    and stranded_means_unfed(@before_cutting, @before_cutting)
 }
 
 // If the den had a family in `before`, and has no food in `after`, then the news says so.

@@ -1,29 +1,6 @@
 import random
 import ./drawings { at, drawn, plots }
-import ./tree { Den }
-
-// The wood once the trees in `cut` have been felled, and then those in `blown` have come down.
-fn year_in(wood: Wood, cut: Str = "", blown: Str = "") -> History {
-  before_wind = wood.without(Set.of(plots(cut)))
-  History {
-    before_cutting: wood,
-    before_wind,
-    after_wind: before_wind.without(Set.of(plots(blown))),
-  }
-}
-
-fn after_seeking_food(history: History) -> (Wood, List<Event>) {
-  var wood = history.after_wind
-  news = seek_food(edit wood, history)
-  (wood, news.map(item => item.event))
-}
-
-test "the blame goes to whatever took the last route" {
-  wood = drawn("Y24@ ^15 *15 . ^10\n. ^15")
-  expect after_seeking_food(year_in(wood, cut: "B1 B2", blown: "E1")).1 == [:stranded(:cutting, 4)]
-  expect after_seeking_food(year_in(wood, cut: "B1", blown: "B2")).1 == [:stranded(:windfall, 4)]
-  expect after_seeking_food(year_in(wood, cut: "B1", blown: "E1")).1.is_empty()
-}
+import ./seasons { after_seeking_food, breed_in, year_in, year_of_first_family }
 
 test "a stranded family lasts one winter" {
   (wood, _) = after_seeking_food(year_in(drawn("Y24@ *15"), cut: "B1"))
@@ -50,12 +27,6 @@ test "when two families need one refuge, the older gets it" {
   (_, events) =
     after_seeking_food(year_in(drawn("*10 ^30@ . . ^10o . . ^30@ *10\n. . . . *10"), cut: "A1 I1"))
   expect events == [:escaped(:cutting, at("E1")), :stranded(:cutting, 4)]
-}
-
-fn breed_in(edit wood: Wood, cut: Str = "") -> List<News> {
-  history = year_in(wood, cut)
-  wood = history.after_wind
-  breed(edit wood, history)
 }
 
 test "each litter takes two willows, and the older family eats first" {
@@ -116,60 +87,4 @@ test "a kit settles in the nearest den that it can reach, if that has food" {
   expect news
     == [News { family: Family { number: 2 }, den: at("H1"), event: :settled(Family { number: 0 }) }]
   expect wood.homes() == plots("C1 E1 H1") and families_so_far == 3
-}
-
-// Returns the news of the first family in the drawing.
-fn year_of_first_family(history: History) -> List<Event> {
-  var wood = history.after_wind
-  moves = seek_food(edit wood, history)
-  births = breed(edit wood, history)
-  (moves + births).filter(item => item.family.number == 0).map(item => item.event)
-}
-
-test "a family that escapes isn't its own lost mate" {
-  wood = drawn("^30@ ^10 ^10 ^10o *10")
-  expect year_of_first_family(year_in(wood, cut: "B1"))
-    == [:escaped(:cutting, at("D1")), :no_litter(:no_mate(none), 3)]
-  expect year_of_first_family(year_in(wood, blown: "B1"))
-    == [:escaped(:windfall, at("D1")), :no_litter(:no_mate(none), 3)]
-}
-
-test "a family that leaves its mate behind is stranded from it by whatever drove it out" {
-  wood = drawn("*10 ^30@ . . ^10o *10\n. ^10@")
-  expect year_of_first_family(year_in(wood, cut: "A1"))
-    == [:escaped(:cutting, at("E1")), :no_litter(:no_mate(:cutting), 3)]
-  expect year_of_first_family(year_in(wood, blown: "A1"))
-    == [:escaped(:windfall, at("E1")), :no_litter(:no_mate(:windfall), 3)]
-}
-
-test "windfall is blamed if it took the mate that a family would have found at its refuge" {
-  wood = drawn("*10 ^30@ . . ^10o *10 ^10 ^10@\n. ^10@")
-  expect year_of_first_family(year_in(wood, cut: "A1", blown: "G1"))
-    == [:escaped(:cutting, at("E1")), :no_litter(:no_mate(:windfall), 3)]
-}
-
-test "windfall isn't blamed for a mate that a family would have left behind anyway" {
-  wood = drawn("*10 ^30@ . . ^10o *10\n. ^10\n. ^10@")
-  expect year_of_first_family(year_in(wood, cut: "A1", blown: "B2"))
-    == [:escaped(:cutting, at("E1")), :no_litter(:no_mate(:cutting), 3)]
-}
-
-test "this year isn't blamed when families that were stranded last year part" {
-  var wood = after_seeking_food(year_in(drawn("*10 ^30@ . . ^10o *8\n. ^10@"), cut: "A1")).0
-  wood.trees[at("F1")].grow()
-  expect year_of_first_family(year_in(wood))
-    == [:escaped(none, at("E1")), :no_litter(:no_mate(none), 3)]
-}
-
-test "windfall isn't blamed when a family leaves its mate for a new hollow" {
-  var history = year_in(drawn("*10 ^30@ . . Y20 *10\n. ^10@"), cut: "A1")
-  history.after_wind.trees[at("E1")].den = Den { kind: :hollow }
-  expect year_of_first_family(history)
-    == [:escaped(:cutting, at("E1")), :no_litter(:no_mate(:cutting), 3)]
-}
-
-test "windfall is blamed if it kept away a mate that a lone family had never had" {
-  wood = drawn("*10 ^10@ ^10o . . ^30@ *10")
-  expect year_of_first_family(year_in(wood, cut: "G1", blown: "C1"))
-    == [:no_litter(:no_mate(:windfall), 3)]
 }

@@ -1,6 +1,7 @@
 // The years ahead, if the player does nothing, no tree blows down and no hollow is dug.
+import ./blame { History }
 import ./ending { last_year, thriving_families }
-import ./families { History, stranded_means_unfed, willows_per_litter }
+import ./families { stranded_means_unfed, willows_per_litter }
 import ./family_news { News, count_litters }
 import ./game { Game }
 import ./habitat { growth_keeps_food, is_met, same_trees_give_same_food, sources }

@@ -1,7 +1,8 @@
 // The state of a game, and what the player can do to it.
 import random { Rng }
+import ./blame { History }
 import ./cutting { Market, price }
-import ./families { History, is_named_if_unfed, is_true_of_food, stranded_means_unfed }
+import ./families { is_named_if_unfed, is_true_of_food, stranded_means_unfed }
 import ./family_news { News, is_reported_dead }
 import ./forecast { Forecast, Prospect, YearCount }
 import ./habitat { same_trees_give_same_food }
