@@ -1,6 +1,7 @@
 // Whether cutting or windfall is to blame when a family has no food or no mate.
 import ./cutting { loses }
-import ./families { by_seniority, seek_food, stranded_means_unfed }
+import ./escapes { seek_food }
+import ./families { by_seniority, stranded_means_unfed }
 import ./family_news { Cause, Hardship }
 import ./habitat { has_access, is_met }
 import ./plot { Plot }

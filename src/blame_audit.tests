@@ -3,7 +3,8 @@
 import random { Rng }
 import ./audit { Year, roomy_wood }
 import ./blame { History }
-import ./families
+import ./breeding { breed }
+import ./escapes { seek_food }
 import ./family_news { Cause }
 import ./game { Game }
 import ./model { Model }
@@ -58,9 +59,9 @@ fn audit_blame(seed: u32) -> List<Cause?> {
   year = Year(game.wood, worked, blown_down, dig_many_hollows(edit wood, edit rng))
 
   history = History { before_cutting: game.wood, before_wind, after_wind: wood }
-  _ = families.seek_food(edit wood, history)
+  _ = seek_food(edit wood, history)
   var causes = List<Cause?>()
-  for item in families.breed(edit wood, history) {
+  for item in breed(edit wood, history) {
     :no_litter(:no_mate(cause), _) = item.event else continue
     expect cause == year.blame_for_mate(item.family)
     causes.push(cause)

@@ -1,7 +1,7 @@
 // What a new player is told.
+import ./breeding { willows_per_litter }
 import ./cutting { price }
 import ./ending { goal_families, last_year }
-import ./families { willows_per_litter }
 import ./game { box_cost, living_cost, seedling_cost, seedlings_per_year }
 import ./prose { dollars, paragraph }
 import ./tree { Species, grown_height, max_barren_years }

@@ -1,10 +1,13 @@
 // The years ahead, if the player does nothing, no tree blows down and no hollow is dug.
 import ./blame { History }
+import ./breeding { breed, willows_per_litter }
 import ./ending { last_year, thriving_families }
-import ./families { stranded_means_unfed, willows_per_litter }
+import ./escapes { seek_food }
+import ./families { stranded_means_unfed }
 import ./family_news { News, count_litters }
 import ./game { Game }
 import ./habitat { growth_keeps_food, is_met, same_trees_give_same_food, sources }
+import ./settling { disperse }
 import ./weather
 import ./wood { Wood, same_families }
 
@@ -74,11 +77,11 @@ pub fn Prospect.quiet_year(self) -> QuietYear {
   var wood = weather.grown(@wood), families_so_far = @families_so_far
   history = History { before_cutting: @wood_at_new_year, before_wind: wood, after_wind: wood }
   proof growth_keeps_food(@wood, wood)
-  moves = families.seek_food(edit wood, history)
+  moves = seek_food(edit wood, history)
   spring = wood
-  births = families.breed(edit wood, history)
+  births = breed(edit wood, history)
   proof same_trees_give_same_food(wood, history.after_wind)
-  settlers = families.disperse(edit wood, births, edit families_so_far)
+  settlers = disperse(edit wood, births, edit families_so_far)
   proof same_trees_give_same_food(wood, history.after_wind)
 
   end = Prospect { year: @year + 1, wood_at_new_year: wood, wood, families_so_far }

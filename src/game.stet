@@ -1,8 +1,10 @@
 // The state of a game, and what the player can do to it.
 import random { Rng }
 import ./blame { History }
+import ./breeding { breed, draw_litter_sizes }
 import ./cutting { Market, price }
-import ./families { is_named_if_unfed, is_true_of_food, stranded_means_unfed }
+import ./escapes { is_named_if_unfed, is_true_of_food, seek_food }
+import ./families { stranded_means_unfed }
 import ./family_news { News, is_reported_dead }
 import ./forecast { Forecast, Prospect, YearCount }
 import ./habitat { same_trees_give_same_food }
@@ -11,6 +13,7 @@ import ./plot { Plot }
 import ./risk {
   is_on_last_chance, is_warned, is_warned_of_dying_out, is_warned_of_starving, nobody_is_at_risk,
 }
+import ./settling { disperse }
 import ./survey { Accounts, Survey }
 import ./tree { Den, Species, Tree }
 import ./weather
@@ -255,7 +258,7 @@ pub fn Game.end_year(edit self) -> Survey {
   }
 
   // It leaves out nothing about litters and mates.
-  claim any families.breed(_, _) returned births {
+  claim any breed(_, _) returned births {
     every item in births { result.news.has(item) }
   }
 
@@ -286,7 +289,7 @@ pub fn Game.end_year(edit self) -> Survey {
   new_hollows = weather.dig_hollows(edit @wood, edit @rng)
 
   history = History { before_cutting: @wood_at_new_year, before_wind, after_wind: @wood }
-  moves = families.seek_food(edit @wood, history)
+  moves = seek_food(edit @wood, history)
 
   // A family's warning goes with it to its new den.
   prove every den: Plot {
@@ -295,9 +298,9 @@ pub fn Game.end_year(edit self) -> Survey {
     }
   }
 
-  births = families.breed(edit @wood, history)
+  births = breed(edit @wood, history)
   proof same_trees_give_same_food(@wood, history.after_wind)
-  settlers = families.disperse(edit @wood, births, edit @families_so_far)
+  settlers = disperse(edit @wood, births, edit @families_so_far)
   proof same_trees_give_same_food(@wood, history.after_wind)
 
   survey = Survey {
@@ -308,7 +311,7 @@ pub fn Game.end_year(edit self) -> Survey {
     dens_blown_down,
     new_hollows,
     news: moves + births + settlers,
-    litter_sizes: families.draw_litter_sizes(births, edit @rng),
+    litter_sizes: draw_litter_sizes(births, edit @rng),
     family_count: @wood.homes().size,
   }
 

@@ -1,7 +1,8 @@
 // Helpers that take the families of a drawn wood through their seasons, with no growth or luck.
 import ./blame { History }
+import ./breeding { breed }
 import ./drawings { plots }
-import ./families { breed, seek_food }
+import ./escapes { seek_food }
 import ./family_news { Event, News }
 import ./wood { Wood }
 
