@@ -6,18 +6,16 @@ import ./family_news { Cause, Event, News }
 import ./foresters { Forester }
 import ./game { Game }
 import ./model { Model }
-import ./plot { Plot, all_plots }
+import ./plot { Plot }
+import ./random_games { fragile_wood, game_in, mark_at_random, roomy_wood }
 import ./survey { Survey }
-import ./tree { Den, Family, Tree }
+import ./tree { Family }
 import ./weather
 import ./wood { Wood }
 
 // Marks a few trees at random and fells them, checking the question that comes between.
 fn audit_cut(edit game: Game, new_year: Wood, max_trees: Size, edit rng: Rng) {
-  for plot in rng.sample(game.wood.trees.keys(), rng.between(1, max_trees)) {
-    game.mark(plot) catch _ {}
-  }
-
+  mark_at_random(edit game, rng.between(1, max_trees), edit rng)
   _ = audit_felling(edit game, new_year)
 }
 
@@ -190,7 +188,7 @@ fn audit_losses(report: Str, last_report: Str, start: Model, now: Model) {
 // Checks each family's litter, or else how long it has left, and where each kit settles.
 fn audit_breeding(report: Str, spring: Model, now: Model) {
   var mothers = List<Plot>(), taken = List<Plot>(), kits = 0
-  for den in spring.homes.keys().sorted_by(home => spring.homes[home].number) {
+  for den in spring.oldest_first() {
     family = spring.homes[den]
     said = said_of(family, report)
     expect said.contains("a litter of") == spring.has_litter(den)
@@ -317,37 +315,10 @@ test "every warning and every survey agrees with the model" {
   expect news.any(item => item.event is :no_litter(:no_mate(some(:windfall)), _))
 }
 
-// A narrow strip that's crowded with dens, where one lost tree often sends a family on its way.
-pub fn fragile_wood(edit rng: Rng) -> Wood {
-  var wood = Wood {}, number = 0
-  for plot in all_plots() {
-    if plot.row > 1 or rng.chance(0.35) { continue }
-    wood.trees[plot] = if rng.chance(0.25) {
-      Tree { species: :willow, height: if rng.chance(0.25) { rng.between(4, 8) } else { 15 } }
-    } else {
-      height = if rng.chance(0.2) { rng.between(28, 32) } else { rng.between(10, 14) }
-      Tree {
-        species: :spruce,
-        height,
-        den: if rng.chance(0.7) { Den { kind: :box } } else { none },
-      }
-    }
-  }
-
-  for den in Model(wood).fed {
-    if rng.chance(if wood.trees[den].height >= 20 { 0.9 } else { 0.15 }) {
-      wood.set_family(den, Family { number })
-      number += 1
-    }
-  }
-
-  wood
-}
-
 // Plays five years, with no thought for money, and returns each year's news.
 fn audit_fragile_wood(seed: u32) -> List<List<News>> {
   var rng = random.new(seed), years = List<List<News>>(), last_report = ""
-  var game = Game.in_wood(fragile_wood(edit rng), random.new(~seed))
+  var game = game_in(fragile_wood(edit rng), seed)
   for _ in 0..5 {
     new_year = copy game.wood
     if rng.chance(0.6) { audit_cut(edit game, new_year, 3, edit rng) }
@@ -419,7 +390,7 @@ fn audit_each_cut(game: Game, new_year: Wood) -> List<Text> {
 // Strands some families, hangs a box, and then tries the cut of each tree. Returns the questions.
 fn audit_cuts_after_stranding(seed: u32) -> List<Text> {
   var rng = random.new(seed), questions = List<Text>()
-  var game = Game.in_wood(fragile_wood(edit rng), random.new(~seed))
+  var game = game_in(fragile_wood(edit rng), seed)
   for plot in game.wood.trees.keys() {
     if game.wood.trees[plot].bears_food() and rng.chance(0.6) { game.mark(plot) }
   }
@@ -449,32 +420,10 @@ test "the question names just those families in any such wood" (seed: u32) {
   _ = audit_cuts_after_stranding(seed)
 }
 
-// A narrow strip with room for new boxes and hollows, and some trees that are too short for a box.
-pub fn roomy_wood(edit rng: Rng) -> Wood {
-  var wood = Wood {}, number = 0
-  for plot in all_plots() {
-    if plot.row > 1 or rng.chance(0.35) { continue }
-    wood.trees[plot] = match rng.below(10) {
-      0..=1 => Tree { species: :willow, height: rng.between(6, 15) }
-      2..=3 => Tree { species: :aspen, height: rng.between(19, 24) }
-      4..=7 => Tree { species: :spruce, height: rng.between(8, 14) }
-      else => Tree { species: :spruce, height: rng.between(10, 32), den: Den { kind: :box } }
-    }
-  }
-
-  for den in Model(wood).fed {
-    if rng.chance(0.3) { continue }
-    wood.set_family(den, Family { number })
-    number += 1
-  }
-
-  wood
-}
-
 // Plays five rough years, and tries the cut of each tree in each of them. Returns the questions.
 fn audit_cuts_in_rough_years(seed: u32) -> List<Text> {
   var rng = random.new(seed), questions = List<Text>()
-  var game = Game.in_wood(roomy_wood(edit rng), random.new(~seed))
+  var game = game_in(roomy_wood(edit rng), seed)
   for _ in 0..5 {
     new_year = copy game.wood
     if rng.chance(0.6) { audit_cut(edit game, new_year, 3, edit rng) }

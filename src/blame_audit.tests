@@ -1,7 +1,7 @@
 // Checks the blame for a missing mate against the slow model, and against the same year played
 // without the cut.
 import random { Rng }
-import ./audit { Year, roomy_wood }
+import ./audit { Year }
 import ./blame { History }
 import ./breeding { breed }
 import ./escapes { seek_food }
@@ -9,6 +9,7 @@ import ./family_news { Cause }
 import ./game { Game }
 import ./model { Model }
 import ./plot { Plot }
+import ./random_games { game_in, mark_at_random, roomy_wood }
 import ./tree { Den, Tree }
 import ./weather
 import ./wood { Wood }
@@ -34,13 +35,10 @@ fn dig_many_hollows(edit wood: Wood, edit rng: Rng) -> List<Plot> {
   List.filled_by(30, _ => weather.dig_hollows(edit wood, edit rng)).flat_map(plots => plots)
 }
 
-// A cut in the first year leaves some families stranded.
-fn second_year(seed: u32, edit rng: Rng) -> Game {
-  var game = Game.in_wood(roomy_wood(edit rng), random.new(~seed))
-  for plot in rng.sample(game.wood.trees.keys(), rng.below(3)) {
-    game.mark(plot) catch _ {}
-  }
-
+// Returns a game at the start of its second year. The cut in its first may have stranded families.
+fn game_after_one_cut(seed: u32, edit rng: Rng) -> Game {
+  var game = game_in(roomy_wood(edit rng), seed)
+  mark_at_random(edit game, rng.below(3), edit rng)
   game.fell_marked()
   _ = game.end_year()
   game
@@ -50,7 +48,7 @@ fn second_year(seed: u32, edit rng: Rng) -> Game {
 // bring together. Returns what was blamed for each missing mate.
 fn audit_blame(seed: u32) -> List<Cause?> {
   var rng = random.new(seed)
-  game = second_year(seed, edit rng)
+  game = game_after_one_cut(seed, edit rng)
   worked = worked_at_random(game.wood, edit rng)
   before_wind = weather.grown(worked)
   blown_down =
@@ -84,7 +82,7 @@ test "the blame agrees with the model in any such year" (seed: u32) { _ = audit_
 // Plays a quiet year with each tree felled, and with none. Returns how often cutting was blamed.
 fn audit_blame_for_each_cut(seed: u32) -> Int {
   var rng = random.new(seed), blamed = 0
-  game = second_year(seed, edit rng)
+  game = game_after_one_cut(seed, edit rng)
   spared = Model(game.prospect().quiet_year().spring)
   for plot in game.wood.trees.keys() {
     var cut = copy game

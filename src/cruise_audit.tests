@@ -4,8 +4,8 @@ import ./cruise { cruise }
 import ./cut_notice { question }
 import ./game { Game }
 import ./outlook { outlook }
-import ./outlook_audit { scene }
 import ./plot { Plot }
+import ./random_games { scene }
 
 fn badge_at(drawing: Str, plot: Plot) -> Char {
   cell = drawing.lines()[plot.row + 1].words().list()[plot.column + 1]

@@ -1,43 +1,13 @@
 // Checks the outlook against the slow model, and against the years that really follow.
-import random
-import ./audit { fragile_wood }
-import ./ending { ending, thriving_families }
-import ./foresters { Forester }
+import ./ending { thriving_families }
 import ./game { Game }
 import ./model { Model }
 import ./outlook { outlook }
 import ./plot { Plot }
+import ./random_games { Scene, scene }
 import ./tree { Family }
 import ./weather
 import ./wood { Wood }
-
-// A game partway through a year, with what the model needs to know of its past.
-pub data Scene { game: Game, new_year: Wood, families_so_far: Size }
-
-// Plays a few rough years, and leaves some trees felled and some marked. Most are in fragile woods.
-pub fn scene(seed: u32) -> Scene {
-  var rng = random.new(seed)
-  is_real = seed % 16 == 0
-  var game = if is_real {
-    Game.new(seed)
-  } else {
-    Game.in_wood(fragile_wood(edit rng), random.new(~seed))
-  }
-
-  var new_year = copy game.wood, families_so_far = game.wood.homes().size
-  loop {
-    for plot in rng.sample(game.wood.trees.keys(), rng.between(0, 3)) {
-      game.mark(plot) catch _ {}
-    }
-
-    if rng.chance(0.25) or game.year == 20 { return Scene { game, new_year, families_so_far } }
-    game.fell_marked()
-    if rng.chance(0.2) { continue }
-    if is_real { Forester.careful.work(edit game) }
-    families_so_far += game.end_year().news.count(item => item.event is :settled(_))
-    new_year = game.wood
-  }
-}
 
 // The model's wood, as it goes through the years ahead.
 type Future { start: Model, wood: Wood, families_so_far: Size, lines: Text = "" }
