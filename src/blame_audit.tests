@@ -1,13 +1,13 @@
 // Checks the blame for a missing mate against the slow model, and against the same year played
 // without the cut.
 import random { Rng }
-import ./audit { Year }
 import ./blame { History }
 import ./breeding { breed }
 import ./escapes { seek_food }
 import ./family_news { Cause }
 import ./game { Game }
 import ./model { Model }
+import ./model_year { Year }
 import ./plot { Plot }
 import ./random_games { game_in, mark_at_random, roomy_wood }
 import ./tree { Den, Tree }
