@@ -1,6 +1,7 @@
 import ./drawings { at, drawn }
-import ./playing { after_typing }
+import ./playing { play }
 import ./seasons { after_seeking_food, year_in, year_of_first_family }
+import ./session { Session }
 
 test "the blame goes to whatever took the last route" {
   wood = drawn("Y24@ ^15 *15 . ^10\n. ^15")
@@ -57,31 +58,31 @@ test "windfall is blamed if it kept away a mate that a lone family had never had
     == [:no_litter(:no_mate(:windfall), 3)]
 }
 
-// Types the lines, each of which ends at a semicolon, and then ends the year.
-fn survey_after(seed: u32, lines: Str) -> Text {
-  var session = after_typing(seed, lines.split(';').list())
-  session.respond("next")
-}
-
 test "a cut is blamed if it keeps an escaping family's mate from following" {
-  expect survey_after(675, "mark f2 d4; cut; yes; next; box j1; box g2; mark g5; cut; yes")
+  var session = Session.new(675)
+  play(edit session, "mark f2 d4; cut; yes; next; box j1; box g2; mark g5; cut; yes")
+  expect session.respond("next")
     .contains("G2 Pip       no litter: STRANDED from all mates by cutting.")
 }
 
 test "a cut is blamed for the mates that a family would have gained, though it isolates no den" {
-  marking = "mark k2 k3; cut; yes; next; box h1; mark d3"
-  var session = after_typing(17, marking.split(';').list())
+  var session = Session.new(17)
+  play(edit session, "mark k2 k3; cut; yes; next; box h1; mark d3")
   expect session.respond("cut").contains("No den would be isolated.")
-  expect survey_after(17, "{marking}; cut; yes")
+  play(edit session, "yes")
+  expect session.respond("next")
     .contains("H1 Pip       no litter: STRANDED from all mates by cutting.")
 }
 
 test "a cut isn't blamed for a mate that would have been lost anyway" {
-  expect survey_after(73, "mark i8 j8 k8; cut; yes; next; box i9; mark n6; cut; yes")
-    .contains("I9 Pip       no litter: no round trip to a mate.")
+  var session = Session.new(73)
+  play(edit session, "mark i8 j8 k8; cut; yes; next; box i9; mark n6; cut; yes")
+  expect session.respond("next").contains("I9 Pip       no litter: no round trip to a mate.")
 }
 
 test "windfall isn't blamed for a refuge whose fall made room for another" {
-  expect survey_after(9691, "mark d9 g5 k4; cut; yes; box i9")
+  var session = Session.new(9691)
+  play(edit session, "mark d9 g5 k4; cut; yes; box i9")
+  expect session.respond("next")
     .contains("H7 Pip       no litter: STRANDED from all mates by cutting.")
 }

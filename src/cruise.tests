@@ -1,8 +1,9 @@
 import ./drawings { drawn_game }
-import ./playing { after_typing }
+import ./playing { play }
+import ./session { Session }
 
 test "each mark changes which trees are safe" {
-  var session = after_typing(7, [])
+  var session = Session.new(7)
   expect session.respond("cruise") == """
         A    B    C    D    E    F    G    H    I    J    K    L    M    N
     1   .   Y15+ ^32+  .    .    .    ,   ~~~~ ~~~~  ,    ,   Y12+  .    .
@@ -18,7 +19,7 @@ test "each mark changes which trees are safe" {
     Best safe trees: C1 $655, D4 $655, K2 $655, B3 $595, E6 $595
     """
 
-  _ = session.respond("mark k2")
+  play(edit session, "mark k2")
   expect session.respond("cruise") == """
         A    B    C    D    E    F    G    H    I    J    K    L    M    N
     1   .   Y15+ ^32+  .    .    .    ,   ~~~~ ~~~~  ,    ,   Y12+  .    .
@@ -34,7 +35,7 @@ test "each mark changes which trees are safe" {
     Best safe trees: C1 $655, D4 $655, B3 $595, E6 $595, D2 $540
     """
 
-  _ = session.respond("mark k3")
+  play(edit session, "mark k3")
   expect session.respond("cruise") == """
         A    B    C    D    E    F    G    H    I    J    K    L    M    N
     1   .   Y15+ ^32+  .    .    .    ,   ~~~~ ~~~~  ,    ,   Y12+  .    .
@@ -52,7 +53,8 @@ test "each mark changes which trees are safe" {
 }
 
 test "a tree isn't blamed for the dens that the marks already isolate" {
-  var session = after_typing(7, ["mark k2 k3 l2 m4"])
+  var session = Session.new(7)
+  play(edit session, "mark k2 k3 l2 m4")
   expect session.respond("cruise") == """
         A    B    C    D    E    F    G    H    I    J    K    L    M    N
     1   .   Y15+ ^32+  .    .    .    ,   ~~~~ ~~~~  ,    ,   Y12+  .    .
@@ -70,7 +72,8 @@ test "a tree isn't blamed for the dens that the marks already isolate" {
 }
 
 test "a stranded family's refuge isn't safe, and nor is the way there" {
-  var session = after_typing(71, ["mark k9", "cut", "yes", "next", "box k6"])
+  var session = Session.new(71)
+  play(edit session, "mark k9; cut; yes; next; box k6")
   expect session.respond("cruise") == """
         A    B    C    D    E    F    G    H    I    J    K    L    M    N
     1   .    .    .    .   Y24+  ,   ~~~~ ~~~~ *11+ ^23+  .   ^32+  .    .
@@ -88,7 +91,8 @@ test "a stranded family's refuge isn't safe, and nor is the way there" {
 }
 
 test "a seedling costs the litters that it would feed" {
-  var session = after_typing(7, ["box c1", "plant willow g3"])
+  var session = Session.new(7)
+  play(edit session, "box c1; plant willow g3")
   expect session.respond("cruise") == """
         A    B    C    D    E    F    G    H    I    J    K    L    M    N
     1   .   Y15+ ^32!  .    .    .    ,   ~~~~ ~~~~  ,    ,   Y12+  .    .
@@ -127,7 +131,8 @@ const eighteen_years = """
   """
 
 test "late in the game, only the years that are left count" {
-  var session = after_typing(7, eighteen_years.replace("\n", ";").split(';').list())
+  var session = Session.new(7)
+  play(edit session, eighteen_years)
   expect session.respond("outlook") == """
     Outlook, with no windfall or new hollows:
     Year 19: 2 litters, 2 spare willows, 2 thriving.

@@ -1,18 +1,11 @@
 // Cuts in real woodlots, where a family is already in trouble.
-import ./playing { after_typing }
+import ./playing { play }
 import ./plot { Plot }
 import ./session { Session }
 
-// Fells `first_cut` in the first year, and then types `lines` in the second.
-fn second_year(seed: u32, first_cut: Str, lines: [Str]) -> Session {
-  var session = Session.new(seed)
-  for line in ["mark {first_cut}", "cut", "yes", "next"] { _ = session.respond(line) }
-  for line in lines { _ = session.respond(line) }
-  session
-}
-
 test "a cut that takes the way to a refuge names the family" {
-  var session = second_year(71, "k9", ["box k6", "mark n7"])
+  var session = Session.new(71)
+  play(edit session, "mark k9; cut; yes; next; box k6; mark n7")
   expect session.respond("cut") == """
     Felling 1 tree pays $77: N7
     WARNING: this would isolate 1 den.
@@ -22,7 +15,8 @@ test "a cut that takes the way to a refuge names the family" {
 }
 
 test "a cut that takes the refuge names the family, and the refuge too" {
-  var session = second_year(62, "b5", ["box d2", "mark d2"])
+  var session = Session.new(62)
+  play(edit session, "mark b5; cut; yes; next; box d2; mark d2")
   expect session.respond("cut") == """
     Felling 1 tree pays $160: D2
     WARNING: this would isolate 2 dens.
@@ -33,8 +27,10 @@ test "a cut that takes the refuge names the family, and the refuge too" {
 }
 
 test "a cut names a family that the year's growth would have saved, and it does starve" {
-  var session = second_year(362, "a6 c6", ["box e4"]), spared = copy session
-  _ = session.respond("mark d2")
+  var session = Session.new(362)
+  play(edit session, "mark a6 c6; cut; yes; next; box e4")
+  var spared = copy session
+  play(edit session, "mark d2")
   expect session.respond("cut") == """
     Felling 1 tree pays $480: D2
     WARNING: this would isolate 1 den.
@@ -42,14 +38,15 @@ test "a cut names a family that the year's growth would have saved, and it does 
     Cut? (yes/no)
     """
 
-  _ = session.respond("yes")
+  play(edit session, "yes")
   expect session.respond("next").contains("C8 Juno      stranded for a second year, and STARVED.")
-  _ = spared.respond("next")
+  play(edit spared, "next")
   expect spared.respond("yes").contains("C8 Juno      a litter of")
 }
 
 test "a family that would starve and lose its mate has one line" {
-  var session = second_year(152, "k7 n7", ["mark m5"])
+  var session = Session.new(152)
+  play(edit session, "mark k7 n7; cut; yes; next; mark m5")
   expect session.respond("cut") == """
     Felling 1 tree pays $265: M5
     WARNING: this would isolate 2 dens.
@@ -60,7 +57,8 @@ test "a family that would starve and lose its mate has one line" {
 }
 
 test "a family that would starve comes in the usual order" {
-  var session = second_year(132, "g7", ["box a2", "mark d8"])
+  var session = Session.new(132)
+  play(edit session, "mark g7; cut; yes; next; box a2; mark d8")
   expect session.respond("cut") == """
     Felling 1 tree pays $29: D8
     WARNING: this would isolate 3 dens.
@@ -72,7 +70,8 @@ test "a family that would starve comes in the usual order" {
 }
 
 test "one cut can starve two families, and leave the others with less" {
-  var session = second_year(35, "d4 e1", ["mark f3"])
+  var session = Session.new(35)
+  play(edit session, "mark d4 e1; cut; yes; next; mark f3")
   expect session.respond("cut") == """
     Felling 1 tree pays $707: F3
     WARNING: this would isolate 2 dens.
@@ -88,7 +87,8 @@ test "one cut can starve two families, and leave the others with less" {
 }
 
 test "a cut that takes the way to every box site names the family" {
-  var session = second_year(71, "k9", ["mark n7"])
+  var session = Session.new(71)
+  play(edit session, "mark k9; cut; yes; next; mark n7")
   expect session.respond("cut") == """
     Felling 1 tree pays $77: N7
     WARNING: this would isolate 1 den.
@@ -98,7 +98,8 @@ test "a cut that takes the way to every box site names the family" {
 }
 
 test "a family that lost its food earlier in the year can lose its last box site too" {
-  var session = after_typing(167, ["mark j7 k5", "cut", "yes", "mark m6"])
+  var session = Session.new(167)
+  play(edit session, "mark j7 k5; cut; yes; mark m6")
   expect session.respond("cut") == """
     Felling 1 tree pays $540: M6
     WARNING: this would isolate 1 den.
@@ -108,7 +109,8 @@ test "a family that lost its food earlier in the year can lose its last box site
 }
 
 test "a family that would lose its mate and its last box site has one line" {
-  var session = second_year(73, "i8 j8 k8", ["box i9", "mark n6"])
+  var session = Session.new(73)
+  play(edit session, "mark i8 j8 k8; cut; yes; next; box i9; mark n6")
   expect session.respond("cut") == """
     Felling 1 tree pays $201: N6
     WARNING: this would isolate 2 dens.
@@ -119,7 +121,8 @@ test "a family that would lose its mate and its last box site has one line" {
 }
 
 test "a tree that a rescue needs is neither recommended nor sold, even before the box is up" {
-  var session = second_year(167, "j7 k5", [])
+  var session = Session.new(167)
+  play(edit session, "mark j7 k5; cut; yes; next")
   expect session.respond("sell m6") == """
     WARNING: this would isolate 1 den.
       Juno's hollow at N5: could no longer escape to a new box
@@ -131,19 +134,18 @@ test "a tree that a rescue needs is neither recommended nor sold, even before th
   expect cruise.lines()[6].words().get(13) == "^31!"
   expect cruise.ends_with("Best safe trees: C7 $773, F5 $773, B9 $637, D3 $518, D7 $464")
 
-  for line in ["sell c7", "box b8"] { _ = session.respond(line) }
+  play(edit session, "sell c7; box b8")
   expect session.respond("sell m6").contains("at N5: would starve this year\nNothing was sold.")
-  _ = session.respond("sell f5")
+  play(edit session, "sell f5")
   expect session.respond("next")
     .contains("N5 Juno      stranded since last year, but escaped to B8.")
 }
 
 test "a tree that a family's last chance of a litter needs is neither recommended nor sold" {
-  var session = after_typing(1377, [
-    "sell k7 b7 g4", "plant willow g4", "next", "sell b4", "plant spruce m5", "box j6", "next",
-    "sell b9", "plant aspen m7", "box j9", "next",
-  ])
-
+  var session = Session.new(1377)
+  play(edit session, "sell k7 b7 g4; plant willow g4; next")
+  play(edit session, "sell b4; plant spruce m5; box j6; next")
+  play(edit session, "sell b9; plant aspen m7; box j9; next")
   expect session.respond("sell e5") == """
     WARNING: this would isolate 1 den.
       Juno's hollow at B1: would die out this year
@@ -156,7 +158,7 @@ test "a tree that a family's last chance of a litter needs is neither recommende
   expect cruise.ends_with("Best safe trees: B3 $786, G2 $786, K1 $786, L7 $786, M1 $786")
 
   // Fern isn't named, since she dies out either way.
-  _ = session.respond("mark e5")
+  play(edit session, "mark e5")
   expect session.respond("cut") == """
     Felling 1 tree pays $786: E5
     WARNING: this would isolate 1 den.
@@ -164,22 +166,25 @@ test "a tree that a family's last chance of a litter needs is neither recommende
     Cut? (yes/no)
     """
 
-  _ = session.respond("yes")
+  play(edit session, "yes")
   survey = session.respond("next")
   expect survey.contains("Juno      DIED OUT, with no heirs: STRANDED from all mates by cutting.")
   expect survey.contains("Fern      DIED OUT, with no heirs: too few willows.")
 }
 
 test "a stranded family isn't named for a cut that makes no difference to it" {
-  var session = second_year(82, "d4", ["mark a1"])
+  var session = Session.new(82)
+  play(edit session, "mark d4; cut; yes; next; mark a1")
   expect session.respond("cut")
     == "Felling 1 tree pays $268: A1\nNo den would be isolated.\nCut? (yes/no)"
 }
 
 test "cuts that are called off make no difference to the years that follow" (plots: [Plot; 3]) {
-  var asking = second_year(71, "k9", ["box k6"]), silent = copy asking
+  var asking = Session.new(71)
+  play(edit asking, "mark k9; cut; yes; next; box k6")
+  var silent = copy asking
   for plot in plots {
-    for line in ["mark n7 {plot}", "cut", "no", "cut", "unmark all"] { _ = asking.respond(line) }
+    play(edit asking, "mark n7 {plot}; cut; no; cut; unmark all")
     for line in ["next", "yes"] {
       if silent.state != :over { expect asking.respond(line) == silent.respond(line) }
     }

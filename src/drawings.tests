@@ -2,6 +2,7 @@
 import random
 import ./game { Game }
 import ./plot { Plot }
+import ./session { Session }
 import ./tree { Den, Family, Height, Species, Tree }
 import ./wood { Wood }
 
@@ -30,6 +31,8 @@ pub fn drawn(drawing: Str) -> Wood {
 }
 
 pub fn drawn_game(drawing: Str) -> Game { Game.in_wood(drawn(drawing), random.new(1)) }
+
+pub fn drawn_session(drawing: Str) -> Session { Session.in_game(drawn_game(drawing)) }
 
 fn drawn_tree(word: Str, families_so_far: Size) -> Tree {
   species = Species.all.first_where(each => each.symbol == Char(word[0])) else panic("no species")

@@ -1,8 +1,9 @@
 // Outlooks in real woodlots.
-import ./playing { after_typing }
+import ./playing { play }
+import ./session { Session }
 
 test "with no marks, the outlook has just the years" {
-  var session = after_typing(7, [])
+  var session = Session.new(7)
   expect session.respond("outlook") == """
     Outlook, with no windfall or new hollows:
     Year 1: 4 litters, 1 spare willow, 4 thriving.
@@ -12,7 +13,7 @@ test "with no marks, the outlook has just the years" {
     Year 5: 4 litters, 1 spare willow, 4 thriving.
     """
 
-  session = after_typing(3, [])
+  session = Session.new(3)
   expect session.respond("outlook 1") == """
     Outlook, with no windfall or new hollows:
     Year 1: 3 litters, 0 spare willows, 4 thriving.
@@ -21,7 +22,8 @@ test "with no marks, the outlook has just the years" {
 }
 
 test "the outlook follows each family, and compares the cut with no cut" {
-  var session = after_typing(7, ["mark k2 k3 l2 m4"])
+  var session = Session.new(7)
+  play(edit session, "mark k2 k3 l2 m4")
   expect session.respond("outlook") == """
     Outlook, with no windfall or new hollows, and 4 marked trees felled:
     Year 1: 1 litter, 5 spare willows, 2 thriving.
@@ -48,7 +50,8 @@ test "the outlook follows each family, and compares the cut with no cut" {
 }
 
 test "the outlook calls off a question, and starts from the year that it is" {
-  var session = after_typing(7, ["mark k2 k3 l2 m4", "cut"])
+  var session = Session.new(7)
+  play(edit session, "mark k2 k3 l2 m4; cut")
   expect session.respond("outlook 1") == """
     Nothing was cut, and the marks stay.
     Outlook, with no windfall or new hollows, and 4 marked trees felled:
@@ -61,7 +64,7 @@ test "the outlook calls off a question, and starts from the year that it is" {
     """
 
   expect session.respond("yes") == "There's no question to answer."
-  for line in ["cut", "yes", "next"] { _ = session.respond(line) }
+  play(edit session, "cut; yes; next")
   expect session.respond("outlook 3") == """
     Outlook, with no windfall or new hollows:
     Year 2: 1 litter, 7 spare willows, 2 thriving.
@@ -79,21 +82,22 @@ test "the outlook calls off a question, and starts from the year that it is" {
 }
 
 test "the outlook shows a box saving a stranded family, and a cut undoing that" {
-  var session = after_typing(71, ["mark k9", "cut", "yes", "next"])
+  var session = Session.new(71)
+  play(edit session, "mark k9; cut; yes; next")
   expect session.respond("outlook 1") == """
     Outlook, with no windfall or new hollows:
     Year 2: 3 litters, 7 spare willows, 3 thriving.
       N9 Fern      STARVES
     """
 
-  _ = session.respond("box k6")
+  play(edit session, "box k6")
   expect session.respond("outlook 1") == """
     Outlook, with no windfall or new hollows:
     Year 2: 4 litters, 5 spare willows, 4 thriving.
       N9 Fern      escapes to K6
     """
 
-  _ = session.respond("mark n7")
+  play(edit session, "mark n7")
   expect session.respond("outlook 2") == """
     Outlook, with no windfall or new hollows, and 1 marked tree felled:
     Year 2: 3 litters, 7 spare willows, 4 thriving.
@@ -106,7 +110,8 @@ test "the outlook shows a box saving a stranded family, and a cut undoing that" 
 }
 
 test "the outlook shows a willow bearing in time for a new family" {
-  var session = after_typing(7, ["box c1"])
+  var session = Session.new(7)
+  play(edit session, "box c1")
   expect session.respond("outlook") == """
     Outlook, with no windfall or new hollows:
     Year 1: 4 litters, 1 spare willow, 5 thriving.
@@ -122,7 +127,7 @@ test "the outlook shows a willow bearing in time for a new family" {
       C1 Clover    a new family
     """
 
-  _ = session.respond("plant willow g3")
+  play(edit session, "plant willow g3")
   expect session.respond("outlook 6") == """
     Outlook, with no windfall or new hollows:
     Year 1: 4 litters, 1 spare willow, 5 thriving.
@@ -138,7 +143,8 @@ test "the outlook shows a willow bearing in time for a new family" {
 }
 
 test "each forecast stops on its own" {
-  var session = after_typing(7, ["mark g5 g2 j4 h9 j3 j8 k6 k8 k9"])
+  var session = Session.new(7)
+  play(edit session, "mark g5 g2 j4 h9 j3 j8 k6 k8 k9")
   expect session.respond("outlook 20") == """
     Outlook, with no windfall or new hollows, and 9 marked trees felled:
     Year 1: 0 litters, 0 spare willows, 0 thriving.

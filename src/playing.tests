@@ -1,13 +1,8 @@
-// Helpers for tests that play a real woodlot.
+// How a test plays. It starts a session with Session.new or drawn_session, types its way to the
+// point with `play`, and calls `respond` for each line whose reply it checks.
 import ./session { Session }
 
-pub fn after_typing(seed: u32, lines: [Str]) -> Session {
-  var session = Session.new(seed)
-  for line in lines { _ = session.respond(line) }
-  session
-}
-
-// Returns replies that show the wood, the marks, the books and the luck that's to come.
-pub fn played_on(take session: Session) -> List<Text> {
-  ["map", "unmark all", "next", "yes"].map(line => session.respond(line))
+// Types each line and ignores its reply. A line ends at a semicolon or a line break.
+pub fn play(edit session: Session, lines: Str) {
+  for line in lines.replace("\n", ";").split(';') { _ = session.respond(line) }
 }

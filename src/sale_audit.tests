@@ -1,5 +1,6 @@
 // Plays each game twice, once with sell and once with mark, cut and yes.
 import random
+import ./playing { play }
 import ./plot { Plot, all_plots }
 import ./prose { plot_list }
 import ./session { Session }
@@ -14,7 +15,7 @@ fn sell_by_hand(edit session: Session, plots: [Plot]) -> (Outcome, Text) {
   }
 
   if not refusals.is_empty() {
-    _ = session.respond("unmark all")
+    play(edit session, "unmark all")
     return (:refused, "{refusals.join("\n")}\nNothing was sold.")
   }
 
@@ -23,7 +24,7 @@ fn sell_by_hand(edit session: Session, plots: [Plot]) -> (Outcome, Text) {
     return (:sold, offer + session.respond("yes"))
   }
 
-  _ = session.respond("unmark all")
+  play(edit session, "unmark all")
   warning = question.lines().filter(line => {
     line.starts_with("WARNING") or (line.contains(" at ") and not line.contains(": keeps "))
   })

@@ -16,13 +16,15 @@ import ./wood { Wood, keeps_trees }
 
 const still_marked = "Some trees are still marked. Type cut, or unmark all."
 
-pub type Session { game: Game, pub readonly state: State = :playing }
+pub type Session { pub readonly game: Game, pub readonly state: State = :playing }
   claim if @state == :confirming_ruin { @game.marked.is_empty() }
 
 // A question can only be answered by the line that comes right after it.
 pub type State = playing | confirming_cut | confirming_ruin | over
 
-pub fn Session.new(seed: u32) -> Session { Session { game: Game.new(seed) } }
+pub fn Session.new(seed: u32) -> Session { Session.in_game(Game.new(seed)) }
+
+pub fn Session.in_game(take game: Game) -> Session { Session { game } }
 
 pub fn Session.opening(self) -> Text { "{briefing.introduction}\n\n{@map()}\n\n{command.help}" }
 

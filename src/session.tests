@@ -1,10 +1,9 @@
-import ./drawings { at, drawn_game }
+import ./drawings { at, drawn_session }
+import ./playing { play }
 import ./prose { plot_list }
 
-fn session_in(drawing: Str) -> Session { Session { game: drawn_game(drawing) } }
-
 test "the question names each den that the cut would isolate, and what it would lose" {
-  var session = session_in("*10 Y20@ . ^20 . Y20@ . ^20o . . . . ^10o *10")
+  var session = drawn_session("*10 Y20@ . ^20 . Y20@ . ^20o . . . . ^10o *10")
   expect session.respond("mark d1 h1 n1") == "3 trees marked, worth $340."
   expect session.respond("cut") == """
     Felling 3 trees pays $340: D1 H1 N1
@@ -18,8 +17,8 @@ test "the question names each den that the cut would isolate, and what it would 
 }
 
 test "the question mentions families that would lose some of their food" {
-  var session = session_in("*10 Y20@ ^10 *10")
-  _ = session.respond("mark c1")
+  var session = drawn_session("*10 Y20@ ^10 *10")
+  play(edit session, "mark c1")
   expect session.respond("cut") == """
     Felling 1 tree pays $20: C1
     No den would be isolated.
@@ -30,8 +29,8 @@ test "the question mentions families that would lose some of their food" {
 }
 
 test "a harmless cut is confirmed too" {
-  var session = session_in("*10 Y20@ ^30")
-  _ = session.respond("mark c1")
+  var session = drawn_session("*10 Y20@ ^30")
+  play(edit session, "mark c1")
   expect session.respond("map").contains("^30x")
   expect session.respond("cut")
     == "Felling 1 tree pays $540: C1\nNo den would be isolated.\nCut? (yes/no)"
@@ -41,9 +40,8 @@ test "a harmless cut is confirmed too" {
 }
 
 test "any answer but yes calls the cut off, and a later yes doesn't revive it" {
-  var session = session_in("^30 ^30")
-  _ = session.respond("mark a1")
-  _ = session.respond("cut")
+  var session = drawn_session("^30 ^30")
+  play(edit session, "mark a1; cut")
   answer = each("no", "", "yes please", "mark b1", "sell b1", "map", "outlook", "cruise")
   expect session.respond(answer).starts_with("Nothing was cut, and the marks stay.")
   expect session.respond("yes") == "There's no question to answer."
@@ -51,7 +49,7 @@ test "any answer but yes calls the cut off, and a later yes doesn't revive it" {
 }
 
 test "a refused mark doesn't stop the others" {
-  var session = session_in("Y20@ ^10")
+  var session = drawn_session("Y20@ ^10")
   expect session.respond("mark a1 b1")
     == "Not A1: a family lives in that tree, and the law protects it.\n1 tree marked, worth $20."
   expect session.respond("unmark all") == "No trees are marked."
@@ -59,7 +57,7 @@ test "a refused mark doesn't stop the others" {
 }
 
 test "planting says what was refused, and what's left" {
-  var session = session_in("~")
+  var session = drawn_session("~")
   expect session.respond("plant willow b1 c1 b2") == """
     Not C1: willows only take on the bank, next to the brook.
     Planted 2 willows. You have $340, and 1 seedling left this year.
@@ -67,14 +65,14 @@ test "planting says what was refused, and what's left" {
 }
 
 test "a new box comes with its prospects" {
-  var session = session_in("^10 *10")
+  var session = drawn_session("^10 *10")
   expect session.respond("box a1")
     == "The box is up, and you have $320.\nthe empty box at A1\n  food:  B1\n  mates: none"
   expect session.respond("box a1") == "Not A1: there's a den less than 30 m away."
 }
 
 test "the list of dens counts food and mates only with a way there and back" {
-  var session = session_in("*10 Y20@ . ^30@ . . ^10o *10")
+  var session = drawn_session("*10 Y20@ . ^30@ . . ^10o *10")
   expect session.respond("dens") == """
     Pip's hollow at B1
       food:  A1
@@ -89,69 +87,66 @@ test "the list of dens counts food and mates only with a way there and back" {
 }
 
 test "a year can't end while trees are marked" {
-  var session = session_in("^30 Y20@ *10")
-  _ = session.respond("mark a1")
+  var session = drawn_session("^30 Y20@ *10")
+  play(edit session, "mark a1")
   expect session.respond("next") == "Some trees are still marked. Type cut, or unmark all."
-  _ = session.respond("cut")
-  _ = session.respond("y")
+  play(edit session, "cut; y")
   reply = session.respond("next")
   expect reply.starts_with("=== Survey of year 1 ===") and reply.contains("\nYear 2 of 20.")
   expect reply.contains("\nYou have $240,")
 }
 
 test "ending a year without a living takes a yes, and loses the game" {
-  var session = session_in("Y20@ *10")
+  var session = drawn_session("Y20@ *10")
   expect session.respond("next").starts_with("You're $300 short of a living.")
   expect session.respond("no") == "The year goes on." and session.game.year == 1
-  _ = session.respond("next")
+  play(edit session, "next")
   expect session.respond("yes").contains("the woodlot is sold. You lose.")
   expect session.state == :over
 }
 
 test "the game is lost when the last family starves" {
-  var session = session_in("Y20@ *10 ^32 ^32 ^32")
-  for line in ["mark b1 c1 d1 e1", "cut", "yes"] { _ = session.respond(line) }
+  var session = drawn_session("Y20@ *10 ^32 ^32 ^32")
+  play(edit session, "mark b1 c1 d1 e1; cut; yes")
   expect session.respond("next").contains("A1 Pip       STRANDED by cutting")
   expect session.respond("next").contains("The last flying squirrel has gone")
   expect session.state == :over
 }
 
 test "a family that's stranded in its last barren year is warned of dying out too" {
-  var session = session_in("*10 ^30@ . . ^10 *10\n.\n.\n.\n^32 ^32 ^32 ^32 ^32 ^32")
-  for line in ["mark a5 b5 c5 d5 e5 f5", "cut", "yes", "next", "next", "next"] {
-    _ = session.respond(line)
-  }
+  var session = drawn_session("*10 ^30@ . . ^10 *10\n.\n.\n.\n^32 ^32 ^32 ^32 ^32 ^32")
+  play(edit session, "mark a5 b5 c5 d5 e5 f5; cut; yes; next; next; next")
 
-  for line in ["mark a1", "cut", "yes"] { _ = session.respond(line) }
+  play(edit session, "mark a1; cut; yes")
   warning = session.respond("next")
   expect warning.contains("B1 Pip       STRANDED by cutting")
 
   // A refuge saves it from starving, but it still has no mate.
-  _ = session.respond("box e1")
+  play(edit session, "box e1")
   expect session.respond("next").contains("E1 Pip       DIED OUT")
   expect warning.contains("DIE OUT")
 }
 
 test "a den that's already stranded is named when a cut takes its way of escape" {
-  var session = session_in("*10 ^20@ . ^10 ^10 *10\n.\n.\n.\n^32 ^32")
-  for line in ["mark a1 a5 b5", "cut", "yes", "next", "box e1"] { _ = session.respond(line) }
+  var session = drawn_session("*10 ^20@ . ^10 ^10 *10\n.\n.\n.\n^32 ^32")
+  play(edit session, "mark a1 a5 b5; cut; yes; next; box e1")
   var spared = copy session
   expect spared.respond("next").contains("but escaped to E1.")
 
-  _ = session.respond("mark d1")
+  play(edit session, "mark d1")
   expect session.respond("cut").contains("  Pip's hollow at B1: would starve this year\n")
-  _ = session.respond("yes")
+  play(edit session, "yes")
   expect session.respond("next").contains("STARVED")
 }
 
 test "a cut that drives an older family into a stranded one's refuge names them both" {
-  var session = session_in("*10 ^30@ . . ^10 . . ^30@ *10\n. . . . *10\n.\n.\n.\n^32 ^32 ^32")
-  for line in ["mark i1 a6 b6 c6", "cut", "yes", "next", "box e1"] { _ = session.respond(line) }
+  var session = drawn_session("*10 ^30@ . . ^10 . . ^30@ *10\n. . . . *10\n.\n.\n.\n^32 ^32 ^32")
+  play(edit session, "mark i1 a6 b6 c6; cut; yes; next; box e1")
   var spared = copy session
   expect spared.respond("next")
     .contains("H1 Moss      stranded since last year, but escaped to E1.")
 
-  _ = session.respond("mark a1")
+  play(edit session, "mark a1")
   expect session.respond("cut") == """
     Felling 1 tree pays {dollars(session.game.quote())}: A1
     WARNING: this would isolate 2 dens.
@@ -161,37 +156,35 @@ test "a cut that drives an older family into a stranded one's refuge names them 
     """
 
   // A later cut isn't blamed for what this one did.
-  for line in ["yes", "mark e2"] { _ = session.respond(line) }
+  play(edit session, "yes; mark e2")
   expect not session.respond("cut").contains("starve")
-  _ = session.respond("unmark all")
+  play(edit session, "unmark all")
   expect session.respond("next").contains("H1 Moss      stranded for a second year, and STARVED.")
 }
 
 test "a sale stops for an empty den too" {
-  var session = session_in("^10o *10")
+  var session = drawn_session("^10o *10")
   (plot, loss) = each(("a1", "felled with its tree"), ("b1", "no round trip to food"))
   expect session.respond("sell {plot}").contains("the empty box at A1: {loss}\nNothing was sold.")
   expect session.game.wood.trees.size == 2
 }
 
 test "a sale stops if it would take a stranded family's way of escape" {
-  var session = session_in("*10 ^20@ . ^10 ^10 *10\n.\n.\n.\n^32 ^32")
-  for line in ["mark a1 a5 b5", "cut", "yes", "next", "box e1"] { _ = session.respond(line) }
+  var session = drawn_session("*10 ^20@ . ^10 ^10 *10\n.\n.\n.\n^32 ^32")
+  play(edit session, "mark a1 a5 b5; cut; yes; next; box e1")
   expect session.respond("sell d1").contains("at B1: would starve this year\nNothing was sold.")
   expect session.respond("next").contains("but escaped to E1.")
 }
 
 test "a tree that would only take a line out of the cut's question is safe" {
-  var session = session_in("*10 ^20@ . ^10 ^10 . . ^30@ *10\n. . . . *10\n.\n.\n.\n^32 ^32 ^32")
-  for line in ["mark i1 a6 b6 c6", "cut", "yes", "next", "box e1", "mark a1"] {
-    _ = session.respond(line)
-  }
+  var session = drawn_session("*10 ^20@ . ^10 ^10 . . ^30@ *10\n. . . . *10\n.\n.\n.\n^32 ^32 ^32")
+  play(edit session, "mark i1 a6 b6 c6; cut; yes; next; box e1; mark a1")
 
   expect session.respond("cut").contains("Moss's hollow at H1: would starve this year")
   expect session.respond("cruise").contains("1  *11x ^21@  .   ^12+ ^12!")
 
   // Without D1, Pip can't take the refuge that Moss needs.
-  _ = session.respond("mark d1")
+  play(edit session, "mark d1")
   expect not session.respond("cut").contains("Moss")
 }
 
@@ -201,9 +194,7 @@ test "planning changes neither the marks, the money nor the years that follow" {
     wood = copy silent.game.wood
     tallest = wood.trees.keys().sorted_by(plot => -wood.trees[plot].height).first_items(3)
     for line in ["mark {plot_list(tallest)}", "cut", "yes", "next", "yes"] {
-      if silent.state == :playing {
-        for plan in ["outlook", "cruise", "outlook 20"] { _ = planning.respond(plan) }
-      }
+      if silent.state == :playing { play(edit planning, "outlook; cruise; outlook 20") }
 
       if silent.state != :over { expect planning.respond(line) == silent.respond(line) }
     }
@@ -217,12 +208,12 @@ test "the opening and the rules fit a terminal" {
 }
 
 test "a rich forester's heading fits a terminal" {
-  var session = session_in("^32 ^32 ^32 ^32 ^32\n".repeat(3))
+  var session = drawn_session("^32 ^32 ^32 ^32 ^32\n".repeat(3))
   for row in 1..=3 {
-    _ = session.respond("mark a{row} b{row} c{row} d{row} e{row}")
+    play(edit session, "mark a{row} b{row} c{row} d{row} e{row}")
   }
 
-  _ = session.respond("cut")
+  play(edit session, "cut")
   expect session.respond("yes").ends_with("you have $10,225.")
   expect session.respond("map").lines().all(line => line.size < 80)
 }
