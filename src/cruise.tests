@@ -1,4 +1,4 @@
-import ./drawings { drawn_game }
+import ./drawings { drawn_game, drawn_session }
 import ./playing { play }
 import ./session { Session }
 
@@ -162,4 +162,16 @@ test "there may be fewer than five safe trees, or none" {
 
 test "trees that pay the same go by column and then row, whatever their heights" {
   expect cruise(drawn_game("^2 ^3 *10 Y20@\n^3")).ends_with(": A1 $0, A2 $0, B1 $0")
+}
+
+test "a tree that would only take a line out of the cut's question is safe" {
+  var session = drawn_session("*10 ^20@ . ^10 ^10 . . ^30@ *10\n. . . . *10\n.\n.\n.\n^32 ^32 ^32")
+  play(edit session, "mark i1 a6 b6 c6; cut; yes; next; box e1; mark a1")
+
+  expect session.respond("cut").contains("Moss's hollow at H1: would starve this year")
+  expect session.respond("cruise").contains("1  *11x ^21@  .   ^12+ ^12!")
+
+  // Without D1, Pip can't take the refuge that Moss needs.
+  play(edit session, "mark d1")
+  expect not session.respond("cut").contains("Moss")
 }

@@ -1,5 +1,6 @@
-import ./drawings { drawn }
+import ./drawings { drawn, drawn_session }
 import ./foresters { Forester }
+import ./playing { play }
 
 fn played(forester: Forester, seed: u32) -> Game {
   var game = Game.new(seed)
@@ -29,6 +30,14 @@ test "retirement comes after year 20, and a win takes seven thriving families" {
 
   game.fell_marked()
   expect ending(game) == :struggling
+}
+
+test "the game is lost when the last family starves" {
+  var session = drawn_session("Y20@ *10 ^32 ^32 ^32")
+  play(edit session, "mark b1 c1 d1 e1; cut; yes")
+  expect session.respond("next").contains("A1 Pip       STRANDED by cutting")
+  expect session.respond("next").contains("The last flying squirrel has gone")
+  expect session.state == :over
 }
 
 fn wins(forester: Forester) -> Int {

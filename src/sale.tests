@@ -1,4 +1,5 @@
-// Sales in a real woodlot.
+// The sell command.
+import ./drawings { drawn_session }
 import ./playing { play }
 import ./session { Session }
 
@@ -102,4 +103,18 @@ test "a sale that would isolate dens names them, and changes nothing" {
     """
   expect played_on(session) == played_on(Session.new(7))
   expect session.respond("sell m4 a1") == "Not A1: there's no tree there.\nNothing was sold."
+}
+
+test "a sale stops for an empty den too" {
+  var session = drawn_session("^10o *10")
+  (plot, loss) = each(("a1", "felled with its tree"), ("b1", "no round trip to food"))
+  expect session.respond("sell {plot}").contains("the empty box at A1: {loss}\nNothing was sold.")
+  expect session.game.wood.trees.size == 2
+}
+
+test "a sale stops if it would take a stranded family's way of escape" {
+  var session = drawn_session("*10 ^20@ . ^10 ^10 *10\n.\n.\n.\n^32 ^32")
+  play(edit session, "mark a1 a5 b5; cut; yes; next; box e1")
+  expect session.respond("sell d1").contains("at B1: would starve this year\nNothing was sold.")
+  expect session.respond("next").contains("but escaped to E1.")
 }

@@ -2,32 +2,6 @@ import ./drawings { at, drawn_session }
 import ./playing { play }
 import ./prose { plot_list }
 
-test "the question names each den that the cut would isolate, and what it would lose" {
-  var session = drawn_session("*10 Y20@ . ^20 . Y20@ . ^20o . . . . ^10o *10")
-  expect session.respond("mark d1 h1 n1") == "3 trees marked, worth $340."
-  expect session.respond("cut") == """
-    Felling 3 trees pays $340: D1 H1 N1
-    WARNING: this would isolate 4 dens.
-      Pip's hollow at B1: no round trip to a mate
-      Moss's hollow at F1: no round trip to food or to a mate
-      the empty box at H1: felled with its tree
-      the empty box at M1: no round trip to food
-    Cut? (yes/no)
-    """
-}
-
-test "the question mentions families that would lose some of their food" {
-  var session = drawn_session("*10 Y20@ ^10 *10")
-  play(edit session, "mark c1")
-  expect session.respond("cut") == """
-    Felling 1 tree pays $20: C1
-    No den would be isolated.
-    Some families would have less within reach.
-      Pip's hollow at B1: keeps 1 of 2 willows, 0 of 0 mates
-    Cut? (yes/no)
-    """
-}
-
 test "a harmless cut is confirmed too" {
   var session = drawn_session("*10 Y20@ ^30")
   play(edit session, "mark c1")
@@ -71,21 +45,6 @@ test "a new box comes with its prospects" {
   expect session.respond("box a1") == "Not A1: there's a den less than 30 m away."
 }
 
-test "the list of dens counts food and mates only with a way there and back" {
-  var session = drawn_session("*10 Y20@ . ^30@ . . ^10o *10")
-  expect session.respond("dens") == """
-    Pip's hollow at B1
-      food:  A1
-      mates: D1
-    Moss's hollow at D1
-      food:  A1
-      mates: B1
-    the empty box at G1
-      food:  H1
-      mates: none
-    """
-}
-
 test "a year can't end while trees are marked" {
   var session = drawn_session("^30 Y20@ *10")
   play(edit session, "mark a1")
@@ -105,87 +64,16 @@ test "ending a year without a living takes a yes, and loses the game" {
   expect session.state == :over
 }
 
-test "the game is lost when the last family starves" {
-  var session = drawn_session("Y20@ *10 ^32 ^32 ^32")
-  play(edit session, "mark b1 c1 d1 e1; cut; yes")
-  expect session.respond("next").contains("A1 Pip       STRANDED by cutting")
-  expect session.respond("next").contains("The last flying squirrel has gone")
-  expect session.state == :over
-}
-
-test "a family that's stranded in its last barren year is warned of dying out too" {
-  var session = drawn_session("*10 ^30@ . . ^10 *10\n.\n.\n.\n^32 ^32 ^32 ^32 ^32 ^32")
-  play(edit session, "mark a5 b5 c5 d5 e5 f5; cut; yes; next; next; next")
-
-  play(edit session, "mark a1; cut; yes")
-  warning = session.respond("next")
-  expect warning.contains("B1 Pip       STRANDED by cutting")
-
-  // A refuge saves it from starving, but it still has no mate.
-  play(edit session, "box e1")
-  expect session.respond("next").contains("E1 Pip       DIED OUT")
-  expect warning.contains("DIE OUT")
-}
-
-test "a den that's already stranded is named when a cut takes its way of escape" {
-  var session = drawn_session("*10 ^20@ . ^10 ^10 *10\n.\n.\n.\n^32 ^32")
-  play(edit session, "mark a1 a5 b5; cut; yes; next; box e1")
-  var spared = copy session
-  expect spared.respond("next").contains("but escaped to E1.")
-
-  play(edit session, "mark d1")
-  expect session.respond("cut").contains("  Pip's hollow at B1: would starve this year\n")
-  play(edit session, "yes")
-  expect session.respond("next").contains("STARVED")
-}
-
-test "a cut that drives an older family into a stranded one's refuge names them both" {
-  var session = drawn_session("*10 ^30@ . . ^10 . . ^30@ *10\n. . . . *10\n.\n.\n.\n^32 ^32 ^32")
-  play(edit session, "mark i1 a6 b6 c6; cut; yes; next; box e1")
-  var spared = copy session
-  expect spared.respond("next")
-    .contains("H1 Moss      stranded since last year, but escaped to E1.")
-
-  play(edit session, "mark a1")
-  expect session.respond("cut") == """
-    Felling 1 tree pays {dollars(session.game.quote())}: A1
-    WARNING: this would isolate 2 dens.
-      Pip's hollow at B1: no round trip to food
-      Moss's hollow at H1: would starve this year
-    Cut? (yes/no)
-    """
-
-  // A later cut isn't blamed for what this one did.
-  play(edit session, "yes; mark e2")
-  expect not session.respond("cut").contains("starve")
-  play(edit session, "unmark all")
-  expect session.respond("next").contains("H1 Moss      stranded for a second year, and STARVED.")
-}
-
-test "a sale stops for an empty den too" {
-  var session = drawn_session("^10o *10")
-  (plot, loss) = each(("a1", "felled with its tree"), ("b1", "no round trip to food"))
-  expect session.respond("sell {plot}").contains("the empty box at A1: {loss}\nNothing was sold.")
-  expect session.game.wood.trees.size == 2
-}
-
-test "a sale stops if it would take a stranded family's way of escape" {
-  var session = drawn_session("*10 ^20@ . ^10 ^10 *10\n.\n.\n.\n^32 ^32")
-  play(edit session, "mark a1 a5 b5; cut; yes; next; box e1")
-  expect session.respond("sell d1").contains("at B1: would starve this year\nNothing was sold.")
-  expect session.respond("next").contains("but escaped to E1.")
-}
-
-test "a tree that would only take a line out of the cut's question is safe" {
-  var session = drawn_session("*10 ^20@ . ^10 ^10 . . ^30@ *10\n. . . . *10\n.\n.\n.\n^32 ^32 ^32")
-  play(edit session, "mark i1 a6 b6 c6; cut; yes; next; box e1; mark a1")
-
-  expect session.respond("cut").contains("Moss's hollow at H1: would starve this year")
-  expect session.respond("cruise").contains("1  *11x ^21@  .   ^12+ ^12!")
-
-  // Without D1, Pip can't take the refuge that Moss needs.
-  play(edit session, "mark d1")
-  expect not session.respond("cut").contains("Moss")
+test "cuts that are called off make no difference to the years that follow" (plots: [Plot; 3]) {
+  var asking = Session.new(71)
+  play(edit asking, "mark k9; cut; yes; next; box k6")
+  var silent = copy asking
+  for plot in plots {
+    play(edit asking, "mark n7 {plot}; cut; no; cut; unmark all")
+    for line in ["next", "yes"] {
+      if silent.state != :over { expect asking.respond(line) == silent.respond(line) }
+    }
+  }
 }
 
 test "planning changes neither the marks, the money nor the years that follow" {

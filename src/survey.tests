@@ -1,5 +1,6 @@
-import ./drawings { at, plots }
+import ./drawings { at, drawn_session, plots }
 import ./family_news { Event }
+import ./playing { play }
 import ./tree { Family }
 
 fn news(number: Size, den: Str, event: Event) -> News {
@@ -48,4 +49,18 @@ test "the survey shows the year's money, weather and families" {
       K4 Fern      no litter: too few willows. They can wait 2 more years.
       N1 Pip 2     a new family, from Moss's litter.
     """
+}
+
+test "a family that's stranded in its last barren year is warned of dying out too" {
+  var session = drawn_session("*10 ^30@ . . ^10 *10\n.\n.\n.\n^32 ^32 ^32 ^32 ^32 ^32")
+  play(edit session, "mark a5 b5 c5 d5 e5 f5; cut; yes; next; next; next")
+
+  play(edit session, "mark a1; cut; yes")
+  warning = session.respond("next")
+  expect warning.contains("B1 Pip       STRANDED by cutting")
+
+  // A refuge saves it from starving, but it still has no mate.
+  play(edit session, "box e1")
+  expect session.respond("next").contains("E1 Pip       DIED OUT")
+  expect warning.contains("DIE OUT")
 }

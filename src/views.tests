@@ -1,5 +1,5 @@
 import random
-import ./drawings { at, drawn }
+import ./drawings { at, drawn, drawn_session }
 import ./game { Game }
 import ./plot { all_plots }
 import ./tree { Species, Tree }
@@ -19,6 +19,21 @@ test "a look at a den's tree shows its glides, food and mates" {
 test "a look at a plot without a tree says what's there" {
   expect ["A1", "B1", "C1"].map(name => look(drawn("~"), at(name), 100))
     == ["A1 is the brook.", "B1 is bare ground on the bank.", "C1 is bare ground."]
+}
+
+test "the list of dens counts food and mates only with a way there and back" {
+  var session = drawn_session("*10 Y20@ . ^30@ . . ^10o *10")
+  expect session.respond("dens") == """
+    Pip's hollow at B1
+      food:  A1
+      mates: D1
+    Moss's hollow at D1
+      food:  A1
+      mates: B1
+    the empty box at G1
+      food:  H1
+      mates: none
+    """
 }
 
 test "the reach map tells a round trip from a one-way trip" {
