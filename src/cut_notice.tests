@@ -82,3 +82,25 @@ test "a family that would lose its mate and its last box site has one line" {
     Cut? (yes/no)
     """
 }
+
+test "a family that would lose its mate and die out has one line, and it does die out" {
+  var session = Session.new(173)
+  play(edit session, "sell f9; plant willow i5; plant aspen c6; plant willow f5; next")
+  play(edit session, "mark d5; cut; yes; plant spruce a7; plant aspen a1; plant willow i4; next")
+  play(edit session, "sell b5; mark e6; cut; yes; plant aspen e8; plant spruce e6; plant aspen n9")
+  play(edit session, "next; mark k5")
+  expect session.respond("cut") == """
+    Felling 1 tree pays $734: K5
+    WARNING: this would isolate 1 den.
+      Fern's hollow at N2: no round trip to a mate, and would die out this year
+    Some families would have less within reach.
+      Pip's hollow at A9: keeps 6 of 7 willows, 2 of 3 mates
+      Juno's hollow at D7: keeps 6 of 7 willows, 2 of 3 mates
+      Moss's hollow at M7: keeps 6 of 7 willows, 2 of 3 mates
+    Cut? (yes/no)
+    """
+
+  play(edit session, "yes")
+  expect session.respond("next")
+    .contains("N2 Fern      DIED OUT, with no heirs: STRANDED from all mates by cutting.")
+}

@@ -45,6 +45,65 @@ test "a new box comes with its prospects" {
   expect session.respond("box a1") == "Not A1: there's a den less than 30 m away."
 }
 
+test "each refused purchase or mark gets its reason, and costs nothing" {
+  var session = Session.new(7)
+  expect session.respond("plant willow a1 g1 h1 c1") == """
+    Not A1: willows only take on the bank, next to the brook.
+    Not H1: that's the brook.
+    Not C1: a tree already stands there.
+    Planted 1 willow. You have $370, and 2 seedlings left this year.
+    """
+
+  expect session.respond("plant aspen g1 a1 a2 a3") == """
+    Not G1: a tree already stands there.
+    Not A3: the nursery has no more seedlings until next year.
+    Planted 2 aspens. You have $310, and 0 seedlings left this year.
+    """
+
+  expect session.respond("plant oak a3") == "Name a species first: spruce, aspen or willow."
+  expect session.respond("box g5") == "Not G5: a box needs a spruce or an aspen of at least 10 m."
+  expect session.respond("box d4") == "Not D4: there's a den less than 30 m away."
+  expect session.respond("box g3") == "Not G3: there's no tree there."
+  expect session.respond("box c1") == """
+    The box is up, and you have $230.
+    the empty box at C1
+      food:  G2 G5 J3 J4 H9 K6 J8 K8 K9
+      mates: C4 G6 L6 N2
+    """
+
+  expect session.respond("box c7") == """
+    The box is up, and you have $150.
+    the empty box at C7
+      food:  G5 H9 G2 J8 J4 J3 K6 K8 K9
+      mates: C4 G6 L6 N2
+    """
+
+  expect session.respond("box f2") == """
+    The box is up, and you have $70.
+    the empty box at F2
+      food:  G2 G5 J3 J4 K6 H9 J8 K8 K9
+      mates: C4 G6 L6 N2
+    """
+
+  expect session.respond("box g9") == "Not G9: you can't afford it."
+  expect session.respond("box k9") == "Not K9: a box needs a spruce or an aspen of at least 10 m."
+  expect session.respond("box k2") == "Not K2: you can't afford it."
+  expect session.respond("mark c1 d4 c4") == """
+    Not C4: a family lives in that tree, and the law protects it.
+    2 trees marked, worth $1,310.
+    """
+
+  expect session.respond("unmark d4 b3") == """
+    Not B3: it isn't marked.
+    1 tree marked, worth $655.
+    """
+
+  expect session.respond("next") == "Some trees are still marked. Type cut, or unmark all."
+  expect session.respond("unmark all") == "No trees are marked."
+  expect session.respond("cut") == "Mark some trees first, as in: mark C4 D5"
+  expect session.respond("no") == "There's no question to answer."
+}
+
 test "a year can't end while trees are marked" {
   var session = drawn_session("^30 Y20@ *10")
   play(edit session, "mark a1")
@@ -61,6 +120,18 @@ test "ending a year without a living takes a yes, and loses the game" {
   expect session.respond("no") == "The year goes on." and session.game.year == 1
   play(edit session, "next")
   expect session.respond("yes").contains("the woodlot is sold. You lose.")
+  expect session.state == :over
+}
+
+test "a line that can't be read gets advice, and the game goes on until quit" {
+  var session = Session.new(7)
+  expect session.respond("yes please") == "\"yes\" only works on a line by itself."
+  expect session.respond("fly") == "\"fly\" isn't a command. Type help for the list."
+  expect session.respond("") == "Type help for the commands."
+  expect session.respond("look") == "Try it like this: look C4"
+  expect session.respond("look z9") == "\"z9\" isn't a plot from A1 to N9."
+  expect session.state == :playing
+  expect session.respond("quit") == "You leave the wood to the squirrels."
   expect session.state == :over
 }
 
