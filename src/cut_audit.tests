@@ -82,10 +82,10 @@ fn expected_warnings(standing: Wood, felled: Wood, start: Model) -> List<(Plot, 
   })
 }
 
-// Ends the year, and returns the deaths by family number, unless wind or woodpeckers had a say.
+// Ends the year, and returns the deaths by family number, if it was a quiet one.
 fn deaths_in_quiet_year(take game: Game) -> Map<Size, Event>? {
   survey = game.end_year()
-  if not survey.blown_down.is_empty() or not survey.new_hollows.is_empty() { return none }
+  if not survey.was_quiet() { return none }
   deaths = survey.news.filter(item => item.event is :starved | :died_out(_))
   Map.of(deaths, item => (item.family.number, item.event))
 }

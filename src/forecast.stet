@@ -25,6 +25,7 @@ pub type Prospect {
   claim same_families(@wood_at_new_year, @wood)
   claim stranded_means_unfed(@wood_at_new_year, @wood_at_new_year)
 
+// How a year would go if it were quiet, in the sense of `Survey.was_quiet`.
 // `spring` is the wood after the escapes, before any family dies out or settles.
 pub data QuietYear { number: Int, news: List<News>, spring: Wood, end: Prospect }
 
@@ -121,7 +122,7 @@ pub fn forecast_comes_true(take game: Game, count: YearCount) -> Bool {
     }
 
     survey = game.end_year()
-    if not survey.blown_down.is_empty() or not survey.new_hollows.is_empty() { return true }
+    if not survey.was_quiet() { return true }
     if survey.year != year.number or survey.news != year.news { return false }
     prove identical(game.wood, year.end.wood)
     if thriving_families(game.wood) != year.thriving() { return false }

@@ -250,9 +250,8 @@ pub fn Game.end_year(edit self) -> Survey {
     }
   }
 
-  // With no windfall and no new hollow, the year has the forecast's news, and leaves things just
-  // where the forecast goes on from.
-  claim if result.blown_down.is_empty() and result.new_hollows.is_empty() {
+  // A quiet year has the forecast's news, and leaves things just where the forecast goes on from.
+  claim if result.was_quiet() {
     result.news == (old self).prospect().quiet_year().news
       and identical(@prospect(), (old self).prospect().quiet_year().end)
   }

@@ -121,13 +121,13 @@ test "every outlook agrees with the model" {
 
 test "the outlook agrees with the model in any such wood" (seed: u32) { _ = audit_outlook(seed) }
 
-// Returns how many years went as forecast before wind or woodpeckers had a say.
+// Returns how many years went as forecast before one that wasn't quiet.
 fn years_as_forecast(take game: Game) -> Int {
   forecast = game.forecast_with_cut(20)
   game.fell_marked()
   for done, year in forecast.years {
     survey = game.end_year()
-    if not survey.blown_down.is_empty() or not survey.new_hollows.is_empty() { return done }
+    if not survey.was_quiet() { return done }
     expect survey.year == year.number and survey.news == year.news
     expect game.wood == year.end.wood and thriving_families(game.wood) == year.thriving()
   }

@@ -134,8 +134,7 @@ pub fn deaths_come_as_warned(game: Game, den: Plot) -> Bool {
 
   with_cut = cut.end_year()
   without_cut = spared.end_year()
-  if not with_cut.blown_down.is_empty() or not with_cut.new_hollows.is_empty() { return true }
-  if not without_cut.blown_down.is_empty() or not without_cut.new_hollows.is_empty() { return true }
+  if not with_cut.was_quiet() or not without_cut.was_quiet() { return true }
   prove with_cut.news == game.prospect_with_cut().quiet_year().news
   prove without_cut.news == game.prospect().quiet_year().news
   prove peril == peril_in_news(game, den, with_cut.news, without_cut.news)

@@ -36,6 +36,9 @@ pub data Survey {
 
 pub fn Survey.kits(self) -> Int { @litter_sizes.values().sum() }
 
+// A year is quiet if no tree blew down and no hollow was dug. Forecasts and perils suppose one.
+pub fn Survey.was_quiet(self) -> Bool { @blown_down.is_empty() and @new_hollows.is_empty() }
+
 pub fn Survey.report(self) -> Text {
   ["=== Survey of year {@year} ===", @money_section(), @wood_section(), @squirrel_section()].join(
     "\n"

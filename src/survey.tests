@@ -51,6 +51,24 @@ test "the survey shows the year's money, weather and families" {
     """
 }
 
+test "a year is quiet unless a tree blows down or a hollow is dug, whatever the weather" {
+  quiet = Survey {
+    year: 1,
+    accounts: Accounts { opening_cash: 400 },
+    weather: each(Weather.all),
+    blown_down: [],
+    dens_blown_down: [],
+    new_hollows: [],
+    news: [news(0, "B2", :starved)],
+    litter_sizes: Map(),
+    family_count: 0,
+  }
+
+  expect quiet.was_quiet()
+  expect not Survey { ..quiet, blown_down: plots("C4") }.was_quiet()
+  expect not Survey { ..quiet, new_hollows: plots("M7") }.was_quiet()
+}
+
 test "a family that's stranded in its last barren year is warned of dying out too" {
   var session = drawn_session("*10 ^30@ . . ^10 *10\n.\n.\n.\n^32 ^32 ^32 ^32 ^32 ^32")
   play(edit session, "mark a5 b5 c5 d5 e5 f5; cut; yes; next; next; next")
