@@ -5,7 +5,6 @@ import ./ending { last_year, thriving_families }
 import ./escapes { seek_food }
 import ./families { stranded_means_unfed }
 import ./family_news { News, count_litters }
-import ./game { Game }
 import ./habitat { growth_keeps_food, is_met, same_trees_give_same_food, sources }
 import ./settling { disperse }
 import ./weather
@@ -107,26 +106,4 @@ pub fn Forecast.totals(self) -> Totals {
     litters: @years.sum(year => Int(year.litters())),
     thriving: @years[@years.size - 1].thriving(),
   }
-}
-
-// The outlook's promise, which is only here to be proved: if the marked trees are felled and then
-// years are ended, each goes as forecast until a tree blows down or a hollow is dug.
-pub fn forecast_comes_true(take game: Game, count: YearCount) -> Bool {
-  claim result
-
-  forecast = game.forecast_with_cut(count)
-  game.fell_marked()
-  for at, year in forecast.years {
-    invariant if at < forecast.years.size {
-      identical(forecast.years[at], game.prospect().quiet_year())
-    }
-
-    survey = game.end_year()
-    if not survey.was_quiet() { return true }
-    if survey.year != year.number or survey.news != year.news { return false }
-    prove identical(game.wood, year.end.wood)
-    if thriving_families(game.wood) != year.thriving() { return false }
-  }
-
-  true
 }

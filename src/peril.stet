@@ -52,7 +52,7 @@ pub fn peril_at(game: Game, den: Plot) -> Peril? {
 }
 
 // Compares the news of the year with the cut and without it, for the family in this den.
-fn peril_in_news(game: Game, den: Plot, with_cut: [News], without_cut: [News]) -> Peril? {
+pub fn peril_in_news(game: Game, den: Plot, with_cut: [News], without_cut: [News]) -> Peril? {
   claim if game.wood.family_at(den) is some(family) {
     (result == :starving) == (has_starved(den, with_cut) and not has_starved(den, without_cut))
       and (result == :dying_out)
@@ -81,12 +81,12 @@ fn peril_in_news(game: Game, den: Plot, with_cut: [News], without_cut: [News]) -
   if is_trapped { :trapped } else { none }
 }
 
-fn has_starved(den: Plot, news: [News]) -> Bool {
+pub fn has_starved(den: Plot, news: [News]) -> Bool {
   news.any(item => item.den == den and item.event == :starved)
 }
 
 // This goes by the family, which may have escaped to another den first.
-fn has_died_out(family: Family, news: [News]) -> Bool {
+pub fn has_died_out(family: Family, news: [News]) -> Bool {
   news.any(item => item.family.number == family.number and item.event is :died_out(_))
 }
 
@@ -118,31 +118,4 @@ spec fn blocks_rescue(game: Game, den: Plot, with_cut: [News]) -> Bool {
   is_left_hungry(den, with_cut)
     and (any site: Plot { is_box_site(game.wood, den, site) })
     and every site: Plot { not is_box_site(game.wood.without(game.marked), den, site) }
-}
-
-// This is only here to be proved: if the year ends at once, with no windfall and no new hollow,
-// just the families that were warned of a death meet it with the cut and escape it without.
-pub fn deaths_come_as_warned(game: Game, den: Plot) -> Bool {
-  claim result
-
-  peril = peril_at(game, den)
-  family = game.wood.family_at(den) else return peril is none
-
-  var cut = copy game, spared = copy game
-  cut.fell_marked()
-  spared.unmark_all()
-
-  with_cut = cut.end_year()
-  without_cut = spared.end_year()
-  if not with_cut.was_quiet() or not without_cut.was_quiet() { return true }
-  prove with_cut.news == game.prospect_with_cut().quiet_year().news
-  prove without_cut.news == game.prospect().quiet_year().news
-  prove peril == peril_in_news(game, den, with_cut.news, without_cut.news)
-
-  starves = has_starved(den, with_cut.news)
-  dies_out = not starves and has_died_out(family, with_cut.news)
-  starves_anyway = has_starved(den, without_cut.news)
-  would_have_lived = not starves_anyway and not has_died_out(family, without_cut.news)
-  (peril == :starving) == (starves and not starves_anyway)
-    and (peril == :dying_out) == (dies_out and would_have_lived)
 }

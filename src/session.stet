@@ -1,4 +1,6 @@
 // The conversation with the player: a line comes in, and some lines go out.
+part promises
+
 import ./briefing
 import ./command { Command }
 import ./cruise { cruise }
@@ -222,25 +224,6 @@ spec fn is_all_or_nothing(before: Game, after: Game, named: Set<Plot>) -> Bool {
       after.wood.trees.get(plot) == before.wood.trees.get(plot)
     }
   }
-}
-
-// With no marks, no refused plot and no isolated den, a sale leaves the very game that mark, cut
-// and yes would, down to the luck that's to come. Otherwise it changes nothing.
-pub fn sale_is_mark_cut_and_yes(game: Game, plots: List<Plot>) -> ProofOnly<Bool> {
-  require not plots.is_empty()
-  claim result
-
-  var selling = Session { game }, by_hand = Session { game }
-  _ = selling.sell(plots)
-
-  _ = mark_each(edit by_hand.game, Set.of(plots).keys())
-  should_sell = game.marked.is_empty()
-    and plots.all(plot => by_hand.game.marked.has(plot))
-    and cut_notice.warning(by_hand.game) is none
-  _ = by_hand.ask_to_cut()
-  _ = by_hand.cut()
-
-  proof_only(identical(selling.game, if should_sell { by_hand.game } else { game }))
 }
 
 fn Session.plant(edit self, species: Species, plots: [Plot]) -> Text {
