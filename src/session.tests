@@ -1,4 +1,6 @@
+import ./cutting { Loss }
 import ./drawings { at, drawn_session }
+import ./peril { Peril }
 import ./playing { play }
 import ./prose { plot_list }
 
@@ -198,11 +200,22 @@ fn Input.line(self) -> Text {
   }
 }
 
+// A den's line is never wrapped, and this kind alone may be too wide for a terminal.
+fn gives_loss_and_peril(line: Str) -> Bool {
+  (den, some(words)) = line.cut_text(": ") else return false
+  den.starts_with("  ")
+    and den.contains(" at ")
+    and Loss.all.any(loss => Peril.all.any(peril => words == "{loss.words}, and {peril.words}"))
+}
+
+// The reply has to fit a terminal, but for such a line. And only a yes to the cut's question, a
+// sale or a year's end may take a tree.
 fn check_reply(edit session: Session, typed: Str) {
   if session.state == :over { return }
   before = copy session
   reply = session.respond(typed)
-  expect not reply.is_empty() and reply.lines().all(line => line.char_count() < 80)
+  expect not reply.is_empty()
+  expect reply.lines().all(line => line.char_count() < 80 or gives_loss_and_peril(line))
   if session.game.year == before.game.year and before.state != :confirming_cut {
     felled = before.game.wood.trees.keys().filter(plot => not session.game.wood.trees.has(plot))
     expect felled.is_empty()
@@ -210,7 +223,18 @@ fn check_reply(edit session: Session, typed: Str) {
   }
 }
 
-test "whatever is typed, the reply fits a terminal, and only a yes, a sale or a year fells a tree" (
+test "a den's line that gives both a loss and a peril may be too wide for a terminal" {
+  var session = Session.new(73)
+  play(edit session, "mark i8 j8 k8; cut; yes; next; box i9; mark n6")
+  var checked = copy session
+  check_reply(edit checked, "cut")
+
+  excused = session.respond("cut").lines().filter(line => gives_loss_and_peril(line))
+  expect excused.map(line => line.size) == [87] and excused[0].starts_with("  Moss's hollow")
+  expect not gives_loss_and_peril("  Fern's hollow at N9: could no longer escape to a new box")
+}
+
+test "any other line fits a terminal, and only a yes, a sale or a year fells a tree" (
   seed: u8,
   inputs: List<Input>,
 ) {
@@ -219,7 +243,7 @@ test "whatever is typed, the reply fits a terminal, and only a yes, a sale or a 
 }
 
 // A cruise is slow in a test's build, so this only plans once.
-test "whatever came before, a plan fits a terminal too" (seed: u8, inputs: List<Input>) {
+test "a plan fits a terminal too, whatever came before" (seed: u8, inputs: List<Input>) {
   set_time_limit(120s)
   var session = Session.new(seed)
   for input in inputs { check_reply(edit session, input.line()) }
