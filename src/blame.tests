@@ -3,7 +3,7 @@ import ./playing { play }
 import ./seasons { after_seeking_food, year_in, year_of_first_family }
 import ./session { Session }
 
-test "the blame goes to whatever took the last route" {
+test "the blame for lost food goes to whatever took the last route" {
   wood = drawn("Y24@ ^15 *15 . ^10\n. ^15")
   expect after_seeking_food(year_in(wood, cut: "B1 B2", blown: "E1")).1 == [:stranded(:cutting, 4)]
   expect after_seeking_food(year_in(wood, cut: "B1", blown: "B2")).1 == [:stranded(:windfall, 4)]

@@ -26,27 +26,27 @@ fn audit_felling(edit game: Game, new_year: Wood) -> Text {
   game.fell_marked()
 
   expect question.contains(" pays ${worth.with_commas()}:") and game.cash() == cash + worth
-  warnings = expected_warnings(standing, game.wood, Model(new_year))
-  heading = if warnings.is_empty() {
+  isolations = expected_isolations(standing, game.wood, Model(new_year))
+  heading = if isolations.is_empty() {
     "No den would be isolated."
   } else {
-    "WARNING: this would isolate {warnings.size.with_noun("den")}."
+    "WARNING: this would isolate {isolations.size.with_noun("den")}."
   }
 
-  // The warnings follow their heading in order, and no other line speaks of those dens.
+  // The dens' lines follow their heading in order, and no other line speaks of those dens.
   lines = question.lines()
   top = lines.find(heading) else panic("{question} lacks {heading}")
-  for i, (den, loss) in warnings {
-    expect lines[top + 1 + i].ends_with(" at {den}: {loss}") and question.count(" at {den}:") == 1
+  for i, (den, words) in isolations {
+    expect lines[top + 1 + i].ends_with(" at {den}: {words}") and question.count(" at {den}:") == 1
   }
 
-  expect lines[top + 1 + warnings.size] is "Some families would have less within reach."
+  expect lines[top + 1 + isolations.size] is "Some families would have less within reach."
     | "Cut? (yes/no)"
   question
 }
 
 // Returns each den that the question should name, and what it should say of it.
-fn expected_warnings(standing: Wood, felled: Wood, start: Model) -> List<(Plot, Text)> {
+fn expected_isolations(standing: Wood, felled: Wood, start: Model) -> List<(Plot, Text)> {
   before = Model(standing)
   after = Model(felled)
   with_cut = Model(weather.grown(felled))
@@ -133,7 +133,7 @@ fn audit_cuts_after_stranding(seed: u32) -> List<Text> {
   audit_each_cut(game, new_year)
 }
 
-test "the question names just the families that really starve of the cut" {
+test "after a stranding, the question names just the families that a cut starves or makes die out" {
   set_time_limit(120s)
   questions =
     List.filled_by(2000, seed => audit_cuts_after_stranding(u32(seed))).flat_map(items => items)
@@ -144,7 +144,7 @@ test "the question names just the families that really starve of the cut" {
   expect questions.any(text => text.count("would starve") > 1)
 }
 
-test "the question names just those families in any such wood" (seed: u32) {
+test "the question warns of just the deaths that a cut brings in any such wood" (seed: u32) {
   _ = audit_cuts_after_stranding(seed)
 }
 

@@ -27,6 +27,7 @@ pub fn Forester.work(self, edit game: Game) {
     }
   }
 
+  // Even a forester who heeds the warnings would rather ignore them than go broke.
   earn(edit game, living_cost, heeds_warnings: false)
 }
 

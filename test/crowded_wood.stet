@@ -8,7 +8,7 @@ import /src/risk { nobody_is_at_risk }
 import /src/tree { Den, Family, Tree }
 import /src/wood { Wood }
 
-// A cruise should take about a second. The rest allows for a slow or busy machine.
+// A cruise should take a second or two. The rest allows for a slow or busy machine.
 const time_limit = 5s
 
 fn crowded_game(family_count: Size) -> Game {

@@ -6,7 +6,7 @@ expect_text() {
   grep -qF -- "$2" "$1" || { echo "expected '$2' in $1, but got: $(tail -n 40 "$1")"; exit 1; }
 }
 
-# The README's example, over pipes. The question has to arrive before its answer is sent.
+# The README's example of a cut, over pipes. The question has to arrive before its answer is sent.
 mkfifo to_game from_game
 "$PROGRAM" --seed 7 < to_game > from_game &
 exec 3> to_game 4< from_game
