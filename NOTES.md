@@ -55,7 +55,7 @@ README.md and the game's `rules` command give the rest.
 
 ### The wood and its families
 - Only the height of the launch matters. A squirrel can land on a sapling, but can't leave it.
-- A cut can isolate a den whether or not it's lived in. An empty den goes with its tree.
+- An empty den goes with its tree, whether that's felled or blown down.
 - A year ends in this order: growth, windfall, new hollows, escapes, litters, and kits settling.
 - An escaping family or a kit takes the nearest empty den with food that it can reach, even one way.
   The older families escape first.

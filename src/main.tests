@@ -36,3 +36,17 @@ test "README.md's examples print what README.md says they do" with scenarios {
     expect played.stdout.ends_with("\n\n{promised}\n\n")
   })
 }
+
+test "README.md's first year runs as shown" with scenarios {
+  (_, some(rest)) = readme.cut_text("\n## A first year\n") else panic("README.md has no first year")
+  shown = rest.cut_text("\n## ").0.lines().filter_map(line => line.strip_prefix("    "))
+  typed = shown.filter_map(line => line.strip_prefix("> "))
+  expect typed.last() == "next"
+
+  // Blank lines are left out. The replies follow the opening, which ends with the help.
+  promised = shown.filter(line => not line.starts_with("> ")).join("\n")
+  with_game(() => {
+    played = run_command("--seed 7", input: typed.join("\n"))
+    expect played.stdout.replace("\n\n", "\n").ends_with("\nrules, help, quit\n{promised}\n")
+  })
+}
